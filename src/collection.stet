@@ -1,0 +1,43 @@
+// What a direct debit is, and the words for what has become of one.
+import time
+import unicode
+
+// Names a collection, a mandate, a creditor or a scheme. A stray space or an invisible character
+// would make a known mandate look new, and so draw a second first.
+pub type Id = Text
+  where is_id(it), "can't be blank, or have spaces around it or invisible characters in it"
+
+fn is_id(text: Str) -> Bool {
+  not text.is_empty()
+    and unicode.trim(text) == text
+    and not text.chars.any(char => char.is_unsafe_to_print() or unicode.is_default_ignorable(char))
+}
+
+pub type Cents = Int where it >= 1
+
+pub data Collection {
+  id: Id,
+  mandate: Id,
+  creditor: Id,
+  date: time.Date,
+  scheme: Id,
+  amount_cents: Cents,
+}
+
+pub type Sequence = first | recurring
+
+// `settled` means settled and not returned since.
+pub type Status = pending | settled | returned | rejected
+
+// A collection that has gone into a file for the bank.
+pub data Record { collection: Collection, sequence: Sequence, status: Status }
+
+test is_id {
+  "M-1"        => true
+  "Acme / Süd" => true
+  ""           => false
+  " M-1"       => false
+  "M-1\u{a0}"  => false
+  "M\n1"       => false
+  "M\u{200b}1" => false
+}

@@ -1,0 +1,72 @@
+// The mandate history: every collection that was ever sent, and what it means for the next one.
+import ./collection { Id, Record, Sequence }
+
+pub type History {
+  pub readonly records: Map<Id, Record> = Map(),  // By collection id, oldest first.
+  settled_counts: Map<Id, Int> = Map(),           // By mandate.
+  awaiting_first: Set<Id> = Set(),                // The mandates that have a pending first.
+}
+  // No mandate has two pending firsts.
+  claim every mandate: Id { pending_firsts(@records, mandate) <= 1 }
+  // The indexes say what the records do.
+  claim every id, record in @records { record.collection.id == id }
+  claim every mandate: Id {
+    @awaiting_first.has(mandate) == (pending_firsts(@records, mandate) > 0)
+  }
+  claim every mandate: Id {
+    (@settled_counts.get(mandate) else 0) == settled(@records, mandate)
+  }
+
+spec fn pending_firsts(records: Map<Id, Record>, mandate: Id) -> Int {
+  records.values().count(
+    record => record.collection.mandate == mandate
+      and record.sequence is :first
+      and record.status is :pending
+  )
+}
+
+spec fn settled(records: Map<Id, Record>, mandate: Id) -> Int {
+  records.values()
+    .count(record => record.collection.mandate == mandate and record.status is :settled)
+}
+
+pub type Conflict = repeated_id | second_first
+
+pub fn History.new() -> History {
+  claim result.records.is_empty()
+
+  History {}
+}
+
+// Returns how to mark the mandate's next collection, or none if that has to wait for the bank's
+// answer to a pending first.
+pub fn History.next_sequence(self, mandate: Id) -> Sequence? {
+  claim (result == :recurring) == (settled(@records, mandate) > 0)
+  claim (result == :first)
+    == (settled(@records, mandate) == 0 and pending_firsts(@records, mandate) == 0)
+
+  if (@settled_counts.get(mandate) else 0) > 0 { return :recurring }
+  if @awaiting_first.has(mandate) { none } else { :first }
+}
+
+pub fn History.add(edit self, record: Record) {
+  spec id = record.collection.id
+  spec is_second_first = record.sequence is :first
+    and record.status is :pending
+    and pending_firsts(old @records, record.collection.mandate) > 0
+  claim fails == ((old @records).has(id) or is_second_first)
+  claim if fails { identical(self, old self) } else { @records.get(id) == record }
+  claim every other: Id {
+    other == id or @records.get(other) == (old @records).get(other)
+  }
+
+  mandate = record.collection.mandate
+  if @records.has(record.collection.id) { fail Conflict.repeated_id }
+  if record.sequence is :first and record.status is :pending {
+    if @awaiting_first.has(mandate) { fail Conflict.second_first }
+    @awaiting_first.add(mandate)
+  }
+
+  if record.status is :settled { @settled_counts.increment(mandate) }
+  @records[record.collection.id] = record
+}

@@ -1,0 +1,41 @@
+import ./collection { Status }
+import ./samples { sample }
+
+// Returns a history of the mandate m, whose collections are c0, c1 and so on.
+fn history_of(past: [(Sequence, Status)]) -> History {
+  var history = History.new()
+  for index, (sequence, status) in past {
+    history.add(Record { collection: sample("c{index}", "m"), sequence, status })
+  }
+
+  history
+}
+
+fn next_after(past: [(Sequence, Status)]) -> Sequence? { history_of(past).next_sequence("m") }
+
+test next_after {
+  []                                        => :first
+  [(:first, :pending)]                      => none
+  [(:first, :settled)]                      => :recurring
+  [(:first, :returned)]                     => :first
+  [(:first, :rejected)]                     => :first
+  [(:first, :returned), (:first, :pending)] => none
+  [(:first, :settled), (:recurring, :returned)] => :recurring
+  [(:first, :returned), (:recurring, :pending)] => :first
+  [(:first, :returned), (:recurring, :settled)] => :recurring
+  [(:recurring, :settled), (:first, :pending)] => :recurring
+}
+
+test "one mandate's history says nothing about another" {
+  expect history_of([(:first, each(Status.all))]).next_sequence("other") == :first
+}
+
+test "a second pending first is refused" {
+  expect history_of([(:first, :pending), (:first, :pending)]) fails Conflict.second_first
+}
+
+test "an id is used once, even on another mandate" {
+  var history = history_of([(:first, each(Status.all))])
+  again = Record { collection: sample("c0", "other"), sequence: :first, status: :pending }
+  expect history.add(again) fails Conflict.repeated_id
+}
