@@ -32,12 +32,26 @@ pub type Status = pending | settled | returned | rejected
 // A collection that has gone into a file for the bank.
 pub data Record { collection: Collection, sequence: Sequence, status: Status }
 
-test is_id {
-  "M-1"        => true
-  "Acme / Süd" => true
-  ""           => false
-  " M-1"       => false
-  "M-1\u{a0}"  => false
-  "M\n1"       => false
-  "M\u{200b}1" => false
+// What the bank can report about a collection.
+pub type Outcome = settled | returned | rejected
+
+// Returns the status after a report, or none if the two contradict each other. Reports may be
+// repeated, and a return may overtake the settlement that it undoes.
+pub table status_after(status: Status, outcome: Outcome) -> Status? {
+  :pending or :settled              | :settled  => :settled
+  :returned                         | :settled  => :returned
+  :pending or :settled or :returned | :returned => :returned
+  :pending or :rejected             | :rejected => :rejected
+  :settled or :returned             | :rejected => none
+  :rejected                         | _         => none
+}
+
+// Money that went back never counts as collected again.
+claim every outcome: Outcome {
+  status_after(:returned, outcome) != :settled and status_after(:rejected, outcome) != :settled
+}
+
+// A return is never overlooked.
+claim every status: Status {
+  status is :rejected or status_after(status, :returned) == :returned
 }

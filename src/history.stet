@@ -1,5 +1,5 @@
 // The mandate history: every collection that was ever sent, and what it means for the next one.
-import ./collection { Id, Record, Sequence }
+import ./collection { Id, Outcome, Record, Sequence, status_after }
 
 pub type History {
   pub readonly records: Map<Id, Record> = Map(),  // By collection id, oldest first.
@@ -30,7 +30,7 @@ spec fn settled(records: Map<Id, Record>, mandate: Id) -> Int {
     .count(record => record.collection.mandate == mandate and record.status is :settled)
 }
 
-pub type Conflict = repeated_id | second_first
+pub type Conflict = repeated_id | second_first | unknown_id | contradiction
 
 pub fn History.new() -> History {
   claim result.records.is_empty()
@@ -69,4 +69,29 @@ pub fn History.add(edit self, record: Record) {
 
   if record.status is :settled { @settled_counts.increment(mandate) }
   @records[record.collection.id] = record
+}
+
+// Takes in one of the bank's results, and returns whether it was news.
+pub fn History.report(edit self, id: Id, outcome: Outcome) -> Bool {
+  claim if (old @records).get(id) is some(was)
+      and status_after(was.status, outcome) is some(status) {
+    succeeds and @records.get(id) == Record { ..was, status } and result == (status != was.status)
+  } else {
+    fails and identical(self, old self)
+  }
+
+  claim every other: Id {
+    other == id or @records.get(other) == (old @records).get(other)
+  }
+
+  was = copy (@records.get(id) else fail Conflict.unknown_id)
+  status = status_after(was.status, outcome) else fail Conflict.contradiction
+  if status == was.status { return false }
+
+  mandate = was.collection.mandate
+  if was.sequence is :first and was.status is :pending { @awaiting_first.swap_remove(mandate) }
+  if was.status is :settled { @settled_counts[mandate] -= 1 }
+  if status is :settled { @settled_counts.increment(mandate) }
+  @records[id] = Record { ..was, status }
+  true
 }

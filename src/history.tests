@@ -39,3 +39,30 @@ test "an id is used once, even on another mandate" {
   again = Record { collection: sample("c0", "other"), sequence: :first, status: :pending }
   expect history.add(again) fails Conflict.repeated_id
 }
+
+test "a first that settles and is then returned makes the next attempt first again" {
+  var history = history_of([(:first, :pending)])
+  expect history.report("c0", :settled)
+  expect history.next_sequence("m") == :recurring
+  expect history.report("c0", :returned)
+  expect history.next_sequence("m") == :first
+}
+
+test "a settlement that's reported after its return changes nothing" {
+  var history = history_of([(:first, :pending)])
+  expect history.report("c0", :returned)
+  expect not history.report("c0", :settled)
+  expect history.next_sequence("m") == :first
+}
+
+test "an old first's result, sent again, doesn't free the mandate from its new first" {
+  var history = history_of([(:first, :rejected), (:first, :pending)])
+  expect not history.report("c0", :rejected)
+  expect history.next_sequence("m") is none
+}
+
+test "a result that can't be right is refused" {
+  var history = history_of([(:first, :rejected)])
+  expect history.report("c0", :settled) fails Conflict.contradiction
+  expect history.report("c9", :settled) fails Conflict.unknown_id
+}
