@@ -1,0 +1,48 @@
+// The file that the bank gets for one creditor, collection date and scheme.
+import json { Json }
+import time
+import ./collection { Cents, Id, Sequence }
+
+pub data Entry { id: Id, mandate: Id, sequence: Sequence, amount_cents: Cents }
+
+pub type BankFile {
+  pub readonly creditor: Id,
+  pub readonly date: time.Date,
+  pub readonly scheme: Id,
+  pub readonly count: Int = 0,
+  pub readonly control_total_cents: Int = 0,
+  pub readonly entries: List<Entry> = [],
+}
+  claim @count == @entries.size
+  claim @control_total_cents == @entries.sum(entry => entry.amount_cents)
+
+pub BankFile is Json
+
+pub data TotalTooLarge { file_name: Text }
+
+pub fn BankFile.new(creditor: Id, date: time.Date, scheme: Id) -> BankFile {
+  claim result.entries.is_empty()
+
+  BankFile { creditor, date, scheme }
+}
+
+pub fn BankFile.add(edit self, take entry: Entry) {
+  claim fails == (old @control_total_cents + old entry.amount_cents > Int.max_value())
+  claim @entries == if succeeds { old @entries + [old entry] } else { old @entries }
+
+  @control_total_cents = @control_total_cents.checked_add(entry.amount_cents)
+    else fail TotalTooLarge { file_name: @name() }
+  @count += 1
+  @entries.push(entry)
+}
+
+pub fn BankFile.contents(self) -> Text {
+  claim json.try_decode<BankFile>(result) == self
+
+  json.encode(self)
+}
+
+pub fn BankFile.name(self) -> Text { "{@date}_{name_part(@scheme)}_{name_part(@creditor)}.json" }
+
+// The separator is escaped too, so that two files never get the same name.
+fn name_part(id: Id) -> Text { id.percent_encode().replace("_", "%5F") }
