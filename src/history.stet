@@ -38,6 +38,9 @@ pub fn History.new() -> History {
   History {}
 }
 
+// Copies the history out of a port that shares it.
+pub fn History.snapshot(self) -> History { self }
+
 // Returns how to mark the mandate's next collection, or none if that has to wait for the bank's
 // answer to a pending first.
 pub fn History.next_sequence(self, mandate: Id) -> Sequence? {
@@ -49,7 +52,7 @@ pub fn History.next_sequence(self, mandate: Id) -> Sequence? {
   if @awaiting_first.has(mandate) { none } else { :first }
 }
 
-pub fn History.add(edit self, record: Record) {
+pub fn History.add(edit self, record: Record) fails Conflict {
   spec id = record.collection.id
   spec is_second_first = record.sequence is :first
     and record.status is :pending
