@@ -1,4 +1,5 @@
 // What a direct debit is, and the words for what has become of one.
+import csv
 import time
 import unicode
 
@@ -23,6 +24,8 @@ pub data Collection {
   scheme: Id,
   amount_cents: Cents,
 }
+
+pub Collection is csv.Csv { is_saved = true }
 
 pub type Sequence = first | recurring
 

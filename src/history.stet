@@ -30,7 +30,12 @@ spec fn settled(records: Map<Id, Record>, mandate: Id) -> Int {
     .count(record => record.collection.mandate == mandate and record.status is :settled)
 }
 
-pub type Conflict = repeated_id | second_first | unknown_id | contradiction
+pub table Conflict | message: Str {
+  repeated_id      | "another collection has this id"
+  second_first     | "this mandate has a pending first already"
+  unknown_id       | "no collection with this id was sent"
+  contradiction    | "a collection can't be both rejected and settled or returned"
+}
 
 pub fn History.new() -> History {
   claim result.records.is_empty()

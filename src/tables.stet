@@ -1,0 +1,102 @@
+// Reads and writes the CSV files: collections, the mandate history and the bank's results.
+import csv
+import format { Flat }
+import ./collection { Collection, Id, Outcome, Record, Sequence, Status }
+import ./history { History }
+
+data HistoryRow { collection: Flat<Collection>, sequence: Sequence, status: Status }
+data ResultRow { id: Id, outcome: Outcome }
+
+HistoryRow is csv.Csv { is_saved = true }
+ResultRow is csv.Csv
+
+// `message` says where in the file the problem is, and what it is.
+pub data BadTable { message: Text }
+
+// How many of the bank's results changed the history, and how many it had already.
+pub data ResultCounts { new: Int = 0, known: Int = 0 }
+
+pub fn read_collections(text: Str) -> List<Collection> {
+  var collections = List<Collection>()
+  each_row<Collection>(text, (collection, _) => collections.push(collection))
+  collections
+}
+
+pub fn write_collections(collections: [Collection]) -> Text { write_rows(collections) }
+
+pub fn read_history(text: Str) -> History {
+  var history = History.new()
+  each_row<HistoryRow>(text, (row, line) => {
+    record = Record { collection: row.collection.value, sequence: row.sequence, status: row.status }
+    history.add(record) catch conflict { fail at_line(line, conflict.message) }
+  })
+
+  history
+}
+
+// Sorts the rows, so that their order doesn't depend on which worker was quicker.
+pub fn write_history(history: History) -> Text {
+  var rows = history.records.map((_, record) => HistoryRow {
+    collection: Flat(record.collection),
+    sequence: record.sequence,
+    status: record.status,
+  })
+
+  rows.sort_by(row => (row.collection.value.date, row.collection.value.creditor[..]))
+  write_rows(rows)
+}
+
+// After a failure the history has only some of the results, and shouldn't be saved.
+pub fn apply_results(text: Str, edit history: History) -> ResultCounts {
+  var counts = ResultCounts {}
+  each_row<ResultRow>(text, (row, line) => {
+    is_new = history.report(row.id, row.outcome) catch conflict {
+      fail at_line(line, conflict.message)
+    }
+
+    if is_new { counts.new += 1 } else { counts.known += 1 }
+  })
+
+  counts
+}
+
+// Passes each row to `handle`, with its line number. A column that T lacks is refused, since saving
+// the file would drop it, and since it may say something that matters, such as a currency.
+fn each_row<T: csv.Csv + Owned>(text: Str, handle: fn(T, Int) fails BadTable) fails BadTable {
+  {
+    var reader = csv.named_reader(text, ',')
+    columns = csv.column_names<T>()
+    if reader.names.sorted() != columns.sorted() {
+      fail BadTable { message: "the header must have these columns: {columns.join(",")}" }
+    }
+
+    while reader.next() {
+      // The library would read 12.00 as 12, where its writer probably meant 1200.
+      if reader.get("amount_cents") is some(amount) and amount.contains(".") {
+        fail at_line(reader.line, "amount_cents: must be in cents, with no decimal point")
+      }
+
+      handle(reader.decode<T>(), reader.line)
+    }
+  } catch failure {
+    match failure {
+      csv.ParseError(problem) => fail BadTable { message: "{problem}" }
+      csv.RecordError(problem) => fail BadTable { message: "{problem}" }
+      BadTable(problem) => fail problem
+    }
+  }
+}
+
+fn at_line(line: Int, message: Str) -> BadTable {
+  BadTable { message: "{message}, on line {line}" }
+}
+
+fn write_rows<T: csv.Csv>(rows: [T]) -> Text {
+  var writer = csv.Writer.for_programs(',', line_ending: :lf)
+  writer.write_header<T>()
+  for row in rows {
+    writer.write_record(row) catch _ { panic("each field fits in a cell") }
+  }
+
+  writer.take_text()
+}

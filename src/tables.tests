@@ -1,0 +1,80 @@
+import ./samples { sample }
+
+const due_header = "id,mandate,creditor,date,scheme,amount_cents"
+const history_header = "id,mandate,creditor,date,scheme,amount_cents,sequence,status"
+
+test "columns are found by name, in a file as a spreadsheet saves it" {
+  text =
+    "\u{feff}amount_cents,id,mandate,creditor,date,scheme\r\n100,a,\"m,1\",acme,2027-01-11,core\r\n"
+  expect read_collections(text) == [sample("a", "m,1")]
+}
+
+test "collections read back as they were written" {
+  collections = [sample("007", `say "hi", Süd`, amount_cents: Int.max_value()), sample("=b", "m")]
+  expect read_collections(write_collections(collections)) == collections
+}
+
+fn problem_in(mandate: Str = "m", date: Str = "2027-01-11", amount: Str = "100") -> Text {
+  _ = read_collections("{due_header}\na,{mandate},acme,{date},core,{amount}\n") catch bad {
+    return bad.message
+  }
+
+  "none"
+}
+
+test "an amount is a positive number of whole cents" {
+  expect problem_in(amount: "1") == "none"
+  expect problem_in(amount: each("0", "-5")) == "amount_cents: must be at least 1, on line 2"
+  expect problem_in(amount: "12.00")
+    == "amount_cents: must be in cents, with no decimal point, on line 2"
+  expect problem_in(amount: "") == "amount_cents: is empty, but must be a whole number, on line 2"
+  expect problem_in(amount: each(`"12,00"`, "9223372036854775808"))
+    == "amount_cents: must be a whole number, on line 2"
+  expect problem_in(amount: "12,00")
+    == "a row has a different number of cells than the header, on line 2"
+}
+
+test "a date or an id that could be misread is refused" {
+  expect problem_in(date: each("2027-02-30", "01/02/2027"))
+    == "date: must be a date, such as 2026-01-02, on line 2"
+  expect problem_in(mandate: each("", "m ")).starts_with("mandate: can't be blank, or have spaces")
+}
+
+test "a header with a missing or unknown column is refused" {
+  expect read_collections(each("", "id,mandate\n", "{due_header},currency\n")) fails BadTable {
+    message: "the header must have these columns: id,mandate,creditor,date,scheme,amount_cents",
+    ..,
+  }
+}
+
+const two_records = """
+  id,mandate,creditor,date,scheme,amount_cents,sequence,status
+  a,m,acme,2027-01-11,core,100,first,returned
+  b,m,acme,2027-01-12,core,100,first,pending
+
+  """
+
+test "a history is written as it was read" {
+  expect write_history(read_history(two_records)) == two_records
+  expect write_history(History.new()) == "{history_header}\n"
+}
+
+test "a history that breaks the rules is refused" {
+  expect read_history(two_records.replace("returned", "pending")) fails BadTable {
+    message: "this mandate has a pending first already, on line 3",
+  }
+
+  expect read_history(two_records.replace("b,m", "a,n")) fails BadTable {
+    message: "another collection has this id, on line 3",
+  }
+}
+
+test "results are applied and counted" {
+  var history = read_history(two_records)
+  expect apply_results("id,outcome\na,returned\nb,settled\n", edit history)
+    == ResultCounts { new: 1, known: 1 }
+  expect history.next_sequence("m") == :recurring
+  expect apply_results("id,outcome\nz,settled\n", edit history) fails BadTable {
+    message: "no collection with this id was sent, on line 2",
+  }
+}
