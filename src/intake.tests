@@ -1,0 +1,37 @@
+import ./collection { Record, Status }
+import ./samples { sample }
+
+// Selects after a run that sent the collection "sent", and held the collection "held".
+fn select_later(listed: [Collection], status: Status = :pending) -> Intake {
+  var history = History.new()
+  history.add(Record { collection: sample("sent", "m"), sequence: :first, status })
+  select(history, Map.of([sample("held", "m")], held => (held.id, held)), listed)
+}
+
+test "a collection that was sent is never due again, whatever became of it" {
+  intake = select_later([sample("sent", "m"), sample("new", "m")], each(Status.all))
+  expect intake.due.keys() == ["new"]
+  expect intake.held.keys() == ["held"]
+  expect intake.repeats == 1
+}
+
+test "a collection that's listed twice is due once" {
+  intake = select_later([sample("new", "m"), sample("new", "m")])
+  expect intake.due.keys() == ["new"]
+  expect intake.repeats == 1
+}
+
+test "a held collection can be listed again with another date" {
+  intake = select_later([sample("held", "m", day: 20)])
+  expect intake.due.values() == [sample("held", "m", day: 20)]
+  expect intake.held.is_empty()
+}
+
+test "an id can't stand for two different collections" {
+  expect select_later([sample("sent", "m", day: 20)]) fails IdInUse { id: "sent", owner: :sent }
+  expect select_later([sample("held", "other")]) fails IdInUse { id: "held", owner: :held }
+  expect select_later([sample("new", "m"), sample("new", "m", amount_cents: 5)]) fails IdInUse {
+    id: "new",
+    owner: :listed,
+  }
+}
