@@ -6,9 +6,11 @@ import ./history { History }
 
 data HistoryRow { collection: Flat<Collection>, sequence: Sequence, status: Status }
 data ResultRow { id: Id, outcome: Outcome }
+data MandateRow { mandate: Id, next: Text, pending: Int }
 
 HistoryRow is csv.Csv { is_saved = true }
 ResultRow is csv.Csv
+MandateRow is csv.Csv
 
 // `message` says where in the file the problem is, and what it is.
 pub data BadTable { message: Text }
@@ -43,6 +45,24 @@ pub fn write_history(history: History) -> Text {
   })
 
   rows.sort_by(row => (row.collection.value.date, row.collection.value.creditor[..]))
+  write_rows(rows)
+}
+
+// Lists each mandate in the history, with what would happen to its next collection.
+pub fn write_mandates(history: History) -> Text {
+  var pending_counts = Map<Id, Int>()
+  for _, record in history.records {
+    edit pending = pending_counts.get_or_insert(record.collection.mandate, 0)
+    if record.status is :pending { pending += 1 }
+  }
+
+  var rows = pending_counts.map((mandate, pending) => MandateRow {
+    mandate,
+    next: history.next_sequence(mandate)?.name else "held",
+    pending,
+  })
+
+  rows.sort_by(row => row.mandate[..])
   write_rows(rows)
 }
 
