@@ -3,9 +3,14 @@
 //     history.csv   every collection that went into a file, and what became of it
 //     held.csv      the collections that wait for a pending first
 //     runs/0001/    the files that one run built for the bank
+//
+// A run has to change all three or none. So it's written to .draft/, and committed by renaming that
+// to .committed/. Only then are its parts put in place, by the next command if this one is stopped.
 import io
+import ./collection { Collection, Id }
 import ./history { History }
 import ./tables { BadTable }
+import ./workers { BuiltFile }
 
 // No other command can use the book while this value lives.
 pub unique type Book { folder: Path, lock: io.Lock }
@@ -19,16 +24,75 @@ pub fn create(folder: Path) {
   io.save_new("{folder}/history.csv", tables.write_history(History.new()))
 }
 
-// Waits for any other command that has the book open.
-pub fn open(folder: Path) -> Book { Book { folder, lock: io.lock("{folder}/") } }
+// Waits for any other command that has the book open, and clears up after one that was stopped.
+pub fn open(folder: Path) -> Book {
+  opened = Book { folder, lock: io.lock("{folder}/") }
 
-// A missing history is an error and not an empty one, which would make every mandate first again.
+  // Nothing may be removed from a folder that isn't a book.
+  history: Path = "{folder}/history.csv"
+  if not io.exists(history) { fail io.error(history, :missing) }
+
+  if io.exists("{folder}/.draft") { io.remove_tree("{folder}/.draft") }
+  if io.exists("{folder}/.committed") { opened.finish_run() }
+  opened
+}
+
 pub fn Book.read_history(self) -> History {
   read_table("{@folder}/history.csv", tables.read_history)
 }
 
 pub fn Book.save_history(self, history: History) {
   io.save("{@folder}/history.csv", tables.write_history(history))
+}
+
+pub fn Book.held_path(self) -> Path { "{@folder}/held.csv" }
+
+pub fn Book.read_held(self) -> Map<Id, Collection> {
+  if io.exists(@held_path()) { read_table(@held_path(), tables.read_held) } else { Map() }
+}
+
+// Returns the folder of the last run that built any files.
+pub fn Book.latest_run(self) -> Path? { @run_folder(try @latest_run_number()) }
+
+pub fn Book.save_run(self, history: History, held: [Collection], files: [BuiltFile]) {
+  draft: Path = "{@folder}/.draft"
+  io.make_folders(draft)
+  io.save("{draft}/history.csv", tables.write_history(history), durable: false)
+  io.save("{draft}/held.csv", tables.write_collections(held), durable: false)
+  if not files.is_empty() { io.make_folders("{draft}/files") }
+  for file in files {
+    // On a disk that ignores case, two creditors' files could have one name, and this then fails.
+    io.create_new("{draft}/files/{file.name}", replacing: none).add(file.contents)
+  }
+
+  io.sync_tree(draft)
+  io.rename(draft, "{@folder}/.committed")
+  @finish_run()
+}
+
+// This can be stopped anywhere and called again. The files come last, so that nobody can send one
+// that the history doesn't have.
+fn Book.finish_run(self) {
+  committed: Path = "{@folder}/.committed"
+  io.sync(@folder)  // The command that committed the run may have been stopped before its sync.
+  for name in ["history.csv", "held.csv"] {
+    // A copy keeps the permissions that the operator gave the old file, and a rename wouldn't.
+    if io.exists("{committed}/{name}") { io.copy_file("{committed}/{name}", "{@folder}/{name}") }
+  }
+
+  io.make_folders("{@folder}/runs")
+  if io.exists("{committed}/files") {
+    io.rename("{committed}/files", @run_folder((@latest_run_number() else 0) + 1))
+  }
+
+  io.sync("{@folder}/runs")
+  io.remove_tree(committed)
+}
+
+fn Book.run_folder(self, number: Int) -> Path { "{@folder}/runs/{number.zero_pad(4)}" }
+
+fn Book.latest_run_number(self) -> Int? {
+  io.list_names("{@folder}/runs").filter_map(name => u32.of(try name.to_int())).max()
 }
 
 pub fn read_table<T: Owned>(path: Path, parse: fn(Str) -> T fails BadTable) -> T {

@@ -1,23 +1,67 @@
 // The command line. Each command does its work on a book, and returns the report to print.
 import cli
+import cores
 import io
 import system
+import ./bank_file { TotalTooLarge }
 import ./book { BadFile }
+import ./intake { IdInUse }
 import ./tables
+import ./workers { BuiltFile, WorkerCount }
 
 // Builds direct debit files, and marks each collection as the first on its mandate or recurring.
 data Options { command: Command }
 
 type Command =
   | init(book: cli.File)  // start a book, with an empty mandate history
+  | build(book: cli.File, due: DueFiles, Build)  // build the bank's files for the due collections
   | results(book: cli.File, file: cli.File)  // take in the bank's results
   | status(book: cli.File)  // list how each mandate's next collection would be marked
 
+type DueFiles = List<cli.File> where it.size > 0
+
+data Build {
+  workers: WorkerCount?,  // share the creditors among N workers, and not one for each core
+}
+
 Options is cli.Cli { command as "COMMAND" }
+Build is cli.Cli { workers as "--workers N" }
 
 fn init(folder: Path) -> Text {
   book.create(folder)
   ""
+}
+
+fn build(folder: Path, due_files: [cli.File], worker_count: WorkerCount) -> Text {
+  // The lock comes first, since one of the due files may be the book's own held.csv.
+  opened = book.open(folder)
+  history = opened.read_history()
+  listed = due_files.flat_map(file => book.read_table(file.path(), tables.read_collections))
+  selected = intake.select(history, opened.read_held(), listed)
+
+  (output, updated) = workers.run(history, selected.due.values(), worker_count)
+  held = (selected.held.values() + output.held).sorted_by(each => (each.date, each.id[..]))
+  opened.save_run(updated, held, output.files)
+
+  var report = describe_files(output.files, opened.latest_run())
+  if selected.repeats > 0 {
+    report.add("skipped: {selected.repeats} already sent or listed twice\n")
+  }
+
+  if not held.is_empty() { report.add("held: {held.size} in {opened.held_path()}\n") }
+  report
+}
+
+// Names the latest run even if it isn't this one, as the report of a stopped run was never seen.
+fn describe_files(files: [BuiltFile], latest_run: Path?) -> Text {
+  folder = latest_run else return "no new files\n"
+  if files.is_empty() { return "no new files, and the latest are in {folder}\n" }
+  files
+    .map(file => {
+      counts = "{file.firsts} first, {file.count - file.firsts} recurring"
+      "{folder}/{file.name}: {counts}, {file.control_total_cents} cents\n"
+    })
+    .join("")
 }
 
 fn take_results(folder: Path, results: Path) -> Text {
@@ -33,6 +77,7 @@ fn status(folder: Path) -> Text { tables.write_mandates(book.open(folder).read_h
 fn run(command: Command) -> Text {
   match command {
     :init(folder) => init(folder.path())
+    :build(folder, due, options) => build(folder.path(), due, options.workers else cores.count())
     :results(folder, file) => take_results(folder.path(), file.path())
     :status(folder) => status(folder.path())
   }
@@ -47,6 +92,8 @@ fn main() -> u8 {
   report = run(options.command) catch failure {
     return match failure {
       BadFile(bad) => report_error(1, "{bad.path}: {bad.message}")
+      IdInUse(clash) => report_error(1, "collection {clash.id} {clash.owner.message}")
+      TotalTooLarge(total) => report_error(1, "the total of {total.file_name} is too large")
       io.Error(error) => report_error(2, "{error.unquoted()}")
     }
   }

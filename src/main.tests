@@ -10,11 +10,27 @@ const history = """
 
   """
 
+const due_header = "id,mandate,creditor,date,scheme,amount_cents\n"
+
+const due = """
+  id,mandate,creditor,date,scheme,amount_cents
+  ann-2,ann,gym,2027-01-11,core,2500
+  bo-2,bo,gym,2027-01-11,core,2500
+  cy-1,cy,gym,2027-01-11,core,1999
+  cy-2,cy,pool,2027-01-12,core,700
+  ann-3,ann,pool,2027-01-12,core,700
+
+  """
+
 const bo_returned = "id,outcome\nbo-1,returned\n"
 
 // Runs a test's commands on a machine that has a book, in which Bo's first is pending.
 fn with_book(scene: fn()) {
-  files: List<(Str, [u8])> = [("book/history.csv", history), ("results.csv", bo_returned)]
+  files: List<(Str, [u8])> = [
+    ("book/history.csv", history),
+    ("due.csv", due),
+    ("results.csv", bo_returned),
+  ]
   scenarios.run(main, autostart: false, files: files, scene)
 }
 
@@ -66,7 +82,82 @@ test "whatever fails, all of the results are taken in or none" with scenarios {
   with_book(() => check_all_or_nothing("results book results.csv", reads: ["status book"]))
 }
 
+test "a build marks, files and holds the due collections" with scenarios {
+  with_book(() => {
+    expect run_command("build book due.csv --workers 2") == printed("""
+      book/runs/0001/2027-01-11_core_gym.json: 1 first, 1 recurring, 4499 cents
+      book/runs/0001/2027-01-12_core_pool.json: 0 first, 1 recurring, 700 cents
+      held: 2 in book/held.csv
+
+      """)
+    expect read_file("book/runs/0001/2027-01-12_core_pool.json")
+      == `{"creditor":"pool","date":"2027-01-12","scheme":"core","count":1,"control_total_cents":700,`
+        + `"entries":[{"id":"ann-3","mandate":"ann","sequence":"recurring","amount_cents":700}]}`
+    expect read_file("book/held.csv")
+      == "{due_header}bo-2,bo,gym,2027-01-11,core,2500\ncy-2,cy,pool,2027-01-12,core,700\n"
+  })
+}
+
+test "a build that's repeated sends nothing twice" with scenarios {
+  with_book(() => {
+    _ = run_command("build book due.csv")
+    expect run_command("build book due.csv") == printed("""
+      no new files, and the latest are in book/runs/0001
+      skipped: 3 already sent or listed twice
+      held: 2 in book/held.csv
+
+      """)
+  })
+}
+
+test "held collections go out once their firsts are answered" with scenarios {
+  with_book(() => {
+    _ = run_command("build book due.csv")
+    write_file("results.csv", "{bo_returned}cy-1,settled\n")
+    _ = run_command("results book results.csv")
+    expect run_command("build book book/held.csv") == printed("""
+      book/runs/0002/2027-01-11_core_gym.json: 1 first, 0 recurring, 2500 cents
+      book/runs/0002/2027-01-12_core_pool.json: 0 first, 1 recurring, 700 cents
+
+      """)
+    expect read_file("book/held.csv") == due_header
+  })
+}
+
+test "a day with nothing due makes no run" with scenarios {
+  with_book(() => {
+    write_file("empty.csv", due_header)
+    expect run_command("build book empty.csv") == printed("no new files\n")
+  })
+}
+
+test "a build that's refused changes nothing" with scenarios {
+  with_book(() => {
+    write_file("reused.csv", "{due_header}bo-1,bo,gym,2027-01-11,core,2500\n")
+    expect run_command("build book due.csv reused.csv")
+      == stopped(1, "collection bo-1 was sent with other details, and a new attempt needs a new id")
+    write_file("huge.csv", "{due_header}di-1,di,gym,2027-01-11,core,{Int.max_value()}\n")
+    expect run_command("build book due.csv huge.csv")
+      == stopped(1, "the total of 2027-01-11_core_gym.json is too large")
+    expect run_command("build book due.csv typo.csv")
+      == stopped(2, "typo.csv: no such file or folder")
+    expect run_command("build book due.csv --workers 0").exit_code == 2
+    write_file("book/held.csv", "{due}bo-2,bo,gym,2027-01-11,core,1\n")
+    expect run_command("build book due.csv")
+      == stopped(1, "book/held.csv: another collection has this id, on line 7")
+
+    expect read_file("book/history.csv") == history
+    expect read_file("book/runs/0001/2027-01-11_core_gym.json") is none
+  })
+}
+
+test "whatever fails, a build's history, held list and files are all saved or none" with scenarios {
+  set_time_limit(300s)
+  with_book(() => check_all_or_nothing("build book due.csv", reads: ["status book"]))
+}
+
 table Concurrent | arguments: Str {
+  build          | "build book due.csv"
   results        | "results book results.csv"
   status         | "status book"
 }
@@ -75,5 +166,6 @@ test "two commands at once act as if one ran after the other" (
   first: Concurrent,
   second: Concurrent,
 ) with scenarios {
+  set_time_limit(120s)
   with_book(() => check_concurrent(first.arguments, second.arguments))
 }

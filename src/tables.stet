@@ -2,7 +2,7 @@
 import csv
 import format { Flat }
 import ./collection { Collection, Id, Outcome, Record, Sequence, Status }
-import ./history { History }
+import ./history { Conflict, History }
 
 data HistoryRow { collection: Flat<Collection>, sequence: Sequence, status: Status }
 data ResultRow { id: Id, outcome: Outcome }
@@ -22,6 +22,16 @@ pub fn read_collections(text: Str) -> List<Collection> {
   var collections = List<Collection>()
   each_row<Collection>(text, (collection, _) => collections.push(collection))
   collections
+}
+
+pub fn read_held(text: Str) -> Map<Id, Collection> {
+  var held = Map<Id, Collection>()
+  each_row<Collection>(text, (collection, line) => {
+    if held.has(collection.id) { fail at_line(line, Conflict.repeated_id.message) }
+    held[collection.id] = collection
+  })
+
+  held
 }
 
 pub fn write_collections(collections: [Collection]) -> Text { write_rows(collections) }
