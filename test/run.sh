@@ -1,6 +1,54 @@
 #!/bin/sh
-# Runs the built program, $PROGRAM, in an empty folder.
+# Runs the built program, $PROGRAM, on real cores and a real disk, in an empty folder. Each of
+# 50,000 new mandates has a collection from four creditors on one date, so the workers race for all.
 set -eu
 
+mandates=50000
+
+expect_equal() {
+  [ "$2" = "$3" ] || { echo "$1: expected $3, but got $2"; exit 1; }
+}
+
+# Prints "id mandate sequence" for each entry in a run's files.
+entries() {
+  cat book/runs/"$1"/*.json | tr '{' '\n' | awk -F'"' '$2 == "id" { print $4, $8, $12 }'
+}
+
+count() { wc -l | tr -d ' '; }
+
+awk -v mandates=$mandates 'BEGIN {
+  print "id,mandate,creditor,date,scheme,amount_cents"
+  for (m = 0; m < mandates; m++)
+    for (c = 0; c < 4; c++) print "d" m "-" c ",m" m ",c" c ",2027-01-11,core," 1 + m % 9999
+}' > due.csv
+
+# Two builds at once send each mandate's first once between them, and hold the rest.
 "$PROGRAM" init book
-[ "$("$PROGRAM" status book)" = mandate,next,pending ]
+chmod 600 book/history.csv
+"$PROGRAM" build book due.csv --workers 4 > other-report &
+other=$!
+"$PROGRAM" build book due.csv --workers 4 > report
+wait $other
+expect_equal runs "$(ls book/runs)" 0001
+expect_equal entries "$(entries 0001 | count)" $mandates
+expect_equal "mandates with a first" \
+  "$(entries 0001 | awk '$3 == "first" { print $2 }' | sort -u | count)" $mandates
+expect_equal held "$(tail -n +2 book/held.csv | count)" $((3 * mandates))
+expect_equal "the history's mode" "$(ls -l book/history.csv | cut -c1-10)" -rw-------
+
+# Half of the firsts settle, and half are returned.
+entries 0001 | awk 'BEGIN { print "id,outcome" } { print $1 (NR % 2 ? ",settled" : ",returned") }' \
+  > results.csv
+expect_equal results "$("$PROGRAM" results book results.csv)" \
+  "results: $mandates new, 0 already known"
+
+"$PROGRAM" build book book/held.csv --workers 4 > report
+expect_equal "firsts again" "$(entries 0002 | grep -c ' first$')" $((mandates / 2))
+expect_equal recurring "$(entries 0002 | grep -c ' recurring$')" $((3 * mandates / 2))
+expect_equal "sent twice" "$({ entries 0001; entries 0002; } | cut -d' ' -f1 | sort | uniq -d)" ""
+
+# Every cent that was due is in a control total, or is still held.
+sum_amounts() { awk -F, 'NR > 1 { sum += $6 } END { printf "%.0f", sum }' "$1"; }
+filed=$(cat book/runs/*/*.json | tr ',' '\n' \
+  | awk -F: '$1 == "\"control_total_cents\"" { sum += $2 } END { printf "%.0f", sum }')
+expect_equal cents $((filed + $(sum_amounts book/held.csv))) "$(sum_amounts due.csv)"
