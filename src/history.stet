@@ -34,7 +34,7 @@ pub table Conflict | message: Str {
   repeated_id      | "another collection has this id"
   second_first     | "this mandate has a pending first already"
   unknown_id       | "no collection with this id was sent"
-  contradiction    | "a collection can't be both rejected and settled or returned"
+  contradiction    | "this result contradicts an earlier one"
 }
 
 pub fn History.new() -> History {

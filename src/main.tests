@@ -70,10 +70,8 @@ test "results change what's next, and can be given again" with scenarios {
 test "one bad result keeps out the whole file" with scenarios {
   with_book(() => {
     write_file("bad.csv", "{bo_returned}ann-1,rejected\n")
-    expect run_command("results book bad.csv") == stopped(
-      1,
-      "bad.csv: a collection can't be both rejected and settled or returned, on line 3",
-    )
+    expect run_command("results book bad.csv")
+      == stopped(1, "bad.csv: this result contradicts an earlier one, on line 3")
     expect read_file("book/history.csv") == history
   })
 }
