@@ -23,3 +23,23 @@
 4. Nobody is charged twice: a collection goes into one file, once, even if a run is repeated.
 5. No due collection is lost: it's in a file, or it's held where the operator can see it.
 6. The history and the files agree, even after a crash or a power cut.
+
+## Other rules
+- Of several collections that could be a mandate's first, one with the earliest date gets it. If
+  different creditors tie, whichever worker comes first wins, so that can differ between runs.
+- Collection ids and mandate ids are each one set for all creditors.
+- Ids, creditors and schemes are any text, and are compared exactly, so `M1` and `m1` differ. One
+  that's blank, or has spaces around it or invisible characters in it, is refused.
+- An amount is at least 1 cent, and has no decimal point. A file's total has to fit in a signed
+  64-bit number.
+- Dates aren't compared with today's, or with the bank's calendar.
+- A CSV file has exactly the documented columns, in any order. One bad row refuses the whole
+  command.
+- A row that was sent before, or is listed twice, is skipped and counted. With any other details
+  its id is refused, so a new attempt after a return or a rejection needs a new id.
+- A held collection can be listed with another date. To change anything else, edit held.csv.
+- A result may be repeated, and a return stands even if its settlement is reported later. A result
+  is refused if its id is unknown, or if it makes a collection both rejected and not.
+- A run's number is one more than the highest in runs/. A build with no files takes no number.
+- A file is named DATE_SCHEME_CREDITOR.json, with `_` and unusual characters percent-encoded.
+- A command waits while another is using the book.
