@@ -62,15 +62,15 @@ and 1.1 GB, and most of that time goes to the CSV files, which more workers don'
   as settled again.
 - A file's count is its number of entries, its control total is their sum, and its JSON reads back
   with the same values.
-- If a build accepts its due collections, it passes the workers just those whose ids aren't in the
-  history. Any that it leaves out were sent before with the same details.
+- When due collections are accepted, just those whose ids aren't in the history are picked for
+  sending, and the rest were sent before with the same details.
 
 ## What's only tested
-- That the workers put each collection in the right file with the history's mark, or else hold it,
-  and that exactly one of them gets a mandate's first. This is tried in simulated races, against a
-  plain model, and on real cores.
+- That the workers put each picked collection in the right file with the history's mark, or else
+  hold it, and that exactly one of them gets a mandate's first. This is tried in simulated races,
+  against a plain model, and on real cores.
 - That the history, the held list and the files are saved together or not at all, through kills,
   power cuts and disk failures, and that commands on one book take turns.
-- Reading and writing CSV, the reports and the exit codes.
+- Which inputs are refused, reading and writing CSV, the reports and the exit codes.
 
 The ids, dates and amounts in every input are checked at run time, as it's read.

@@ -49,9 +49,10 @@ pub table status_after(status: Status, outcome: Outcome) -> Status? {
   :rejected                         | _         => none
 }
 
-// Money that went back never counts as collected again.
+// A return or a rejection is final, so money that went back never counts as collected again.
 claim every outcome: Outcome {
-  status_after(:returned, outcome) != :settled and status_after(:rejected, outcome) != :settled
+  (status_after(:returned, outcome) else :returned) == :returned
+    and (status_after(:rejected, outcome) else :rejected) == :rejected
 }
 
 // A return is never overlooked.
