@@ -33,15 +33,52 @@ pub fn select(history: History, held: Map<Id, Collection>, listed: [Collection])
     }
   }
 
-  // A held collection stays held until it's listed again.
+  // Only a held collection's date can change.
+  claim if succeeds {
+    every row in listed { not alters_held(held, row) }
+  }
+
+  // Nothing is refused unless its id belongs to another collection.
+  claim if fails {
+    any row in listed {
+      alters_held(held, row)
+        or (history.records.get(row.id) is some(sent) and sent.collection != row)
+        or any other in listed { other.id == row.id and other != row }
+    }
+  }
+
+  // Each row is due or is counted as a repeat.
+  claim if succeeds { result.due.size + result.repeats == listed.size }
+
+  // A held collection stays held until it's listed again, and no longer.
   claim if succeeds {
     every id, collection in held {
       result.held.get(id) == collection or any row in listed { row.id == id }
     }
   }
 
+  claim if succeeds {
+    every id, collection in result.held {
+      held.get(id) == collection and every row in listed { row.id != id }
+    }
+  }
+
   var intake = Intake { due: Map(), held, repeats: 0 }
-  for collection in listed {
+  for at, collection in listed {
+    invariant every id, was in held {
+      intake.held.get(id) == was or any row in listed[..at] { row.id == id }
+    }
+
+    invariant every row in listed[..at] {
+      if history.records.get(row.id) is some(sent) {
+        sent.collection == row
+      } else {
+        intake.due.get(row.id) == row
+      }
+    }
+
+    invariant every row in listed[..at] { not alters_held(held, row) }
+
     id = collection.id
     if intake.held.swap_remove(id) is some(was) and not differ_only_in_date(was, collection) {
       fail IdInUse { id, owner: :held }
@@ -56,9 +93,21 @@ pub fn select(history: History, held: Map<Id, Collection>, listed: [Collection])
     } else {
       intake.due[id] = collection
     }
+
+    prove every row in listed[..at] {
+      if row.id == id { row == collection }
+    }
+
+    prove not alters_held(held, collection)
   }
 
   intake
+}
+
+spec fn alters_held(held: Map<Id, Collection>, row: Collection) -> Bool {
+  held.get(row.id) is some(was)
+    and (was.id, was.mandate, was.creditor, was.scheme, was.amount_cents)
+      != (row.id, row.mandate, row.creditor, row.scheme, row.amount_cents)
 }
 
 fn differ_only_in_date(a: Collection, b: Collection) -> Bool {

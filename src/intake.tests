@@ -27,6 +27,18 @@ test "a held collection can be listed again with another date" {
   expect intake.held.is_empty()
 }
 
+test "nothing else about a held collection can change, with its date or without" {
+  day = each(11, 20)
+  altered = each(
+    sample("held", "other", day: day),
+    sample("held", "m", creditor: "other", day: day),
+    sample("held", "m", day: day, scheme: "other"),
+    sample("held", "m", day: day, amount_cents: 101),
+  )
+  expect select_later([altered]) fails IdInUse { id: "held", owner: :held }
+  expect select_later([sample("held", "m"), altered]) fails IdInUse { id: "held", owner: :listed }
+}
+
 test "an id can't stand for two different collections" {
   expect select_later([sample("sent", "m", day: 20)]) fails IdInUse { id: "sent", owner: :sent }
   expect select_later([sample("held", "other")]) fails IdInUse { id: "held", owner: :held }
