@@ -21,15 +21,20 @@ pub data BadFile { path: Path, message: Text }
 // Fails if the folder has a history already.
 pub fn create(folder: Path) {
   io.make_folders(folder)
-  io.save_new("{folder}/history.csv", tables.write_history(History.new()))
+  io.save_new(history_path(folder), tables.write_history(History.new()))
 }
 
 // Waits for any other command that has the book open, and clears up after one that was stopped.
 pub fn open(folder: Path) -> Book {
+  // Nothing may be removed from a folder that isn't a book, or changed in one.
+  claim before io.remove_tree(_, _) { has_found_history(folder) }
+  claim before Book.finish_run(_) { has_found_history(folder) }
+  claim if succeeds { has_found_history(folder) }
+  claim never uses files except [files.read, io.lock, io.remove_tree, Book.finish_run]
+
   opened = Book { folder, lock: io.lock("{folder}/") }
 
-  // Nothing may be removed from a folder that isn't a book.
-  history: Path = "{folder}/history.csv"
+  history = history_path(folder)
   if not io.exists(history) { fail io.error(history, :missing) }
 
   if io.exists("{folder}/.draft") { io.remove_tree("{folder}/.draft") }
@@ -37,12 +42,16 @@ pub fn open(folder: Path) -> Book {
   opened
 }
 
-pub fn Book.read_history(self) -> History {
-  read_table("{@folder}/history.csv", tables.read_history)
+spec fn has_found_history(folder: Path) -> Bool {
+  any io.exists(path) returned true { path == history_path(folder) }
 }
 
+fn history_path(folder: Path) -> Path { "{folder}/history.csv" }
+
+pub fn Book.read_history(self) -> History { read_table(history_path(@folder), tables.read_history) }
+
 pub fn Book.save_history(self, history: History) {
-  io.save("{@folder}/history.csv", tables.write_history(history))
+  io.save(history_path(@folder), tables.write_history(history))
 }
 
 pub fn Book.held_path(self) -> Path { "{@folder}/held.csv" }

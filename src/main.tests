@@ -1,6 +1,7 @@
 // These tests run the real main on a simulated machine.
 import server/scenarios {
-  CommandResult, check_all_or_nothing, check_concurrent, read_file, run_command, write_file,
+  CommandResult, check_all_or_nothing, check_concurrent, main_host, read_file, run_command,
+  write_file,
 }
 
 const history = """
@@ -34,6 +35,8 @@ fn with_book(scene: fn()) {
   scenarios.run(main, autostart: false, files: files, scene)
 }
 
+fn all_files() -> Map<Text, List<u8>> { main_host().edit_disk(disk => disk.files) }
+
 fn printed(stdout: Str) -> CommandResult { CommandResult { stdout } }
 
 fn stopped(exit_code: Int, message: Str) -> CommandResult {
@@ -53,6 +56,17 @@ test "a folder without a history isn't taken for an empty book" with scenarios {
   with_book(() => {
     write_file("other/notes.txt", "")
     expect run_command("status other") == stopped(2, "other/history.csv: no such file or folder")
+  })
+}
+
+test "nothing is removed from a folder that isn't a book, or added to it" with scenarios {
+  command = each("status other", "build other due.csv", "results other results.csv")
+  with_book(() => {
+    write_file("other/.draft/novel.txt", "chapter 1")
+    write_file("other/.committed/history.csv", history)
+    before = all_files()
+    expect run_command(command) == stopped(2, "other/history.csv: no such file or folder")
+    expect all_files() == before
   })
 }
 
