@@ -40,6 +40,7 @@
 - A held collection can be listed with another date. To change anything else, edit held.csv.
 - A result may be repeated, and a return stands even if its settlement is reported later. A result
   is refused if its id is unknown, or if it makes a collection both rejected and not.
-- A run's number is one more than the highest in runs/. A build with no files takes no number.
+- A run's number is one more than the highest in runs/, of the names that are just digits. A build
+  with no files takes no number.
 - A file is named DATE_SCHEME_CREDITOR.json, with `_` and unusual characters percent-encoded.
 - A command waits while another is using the book.

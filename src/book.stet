@@ -82,6 +82,13 @@ pub fn Book.save_run(self, history: History, held: [Collection], files: [BuiltFi
 // This can be stopped anywhere and called again. The files come last, so that nobody can send one
 // that the history doesn't have.
 fn Book.finish_run(self) {
+  // The files' folder is numbered one more than the highest in runs/.
+  claim before io.rename(_, to) {
+    last io.list_names(runs) returned names and runs == @runs_path() and any number: Int {
+      to == @run_folder(number) and number == (highest_number(names) else 0) + 1
+    }
+  }
+
   committed: Path = "{@folder}/.committed"
   io.sync(@folder)  // The command that committed the run may have been stopped before its sync.
   for name in ["history.csv", "held.csv"] {
@@ -89,19 +96,30 @@ fn Book.finish_run(self) {
     if io.exists("{committed}/{name}") { io.copy_file("{committed}/{name}", "{@folder}/{name}") }
   }
 
-  io.make_folders("{@folder}/runs")
+  io.make_folders(@runs_path())
   if io.exists("{committed}/files") {
     io.rename("{committed}/files", @run_folder((@latest_run_number() else 0) + 1))
   }
 
-  io.sync("{@folder}/runs")
+  io.sync(@runs_path())
   io.remove_tree(committed)
 }
 
-fn Book.run_folder(self, number: Int) -> Path { "{@folder}/runs/{number.zero_pad(4)}" }
+fn Book.runs_path(self) -> Path { "{@folder}/runs" }
 
-fn Book.latest_run_number(self) -> Int? {
-  io.list_names("{@folder}/runs").filter_map(name => u32.of(try name.to_int())).max()
+fn Book.run_folder(self, number: Int) -> Path { "{@runs_path()}/{number.zero_pad(4)}" }
+
+fn Book.latest_run_number(self) -> Int? { highest_number(io.list_names(@runs_path())) }
+
+// Leaves out the names that aren't just digits.
+fn highest_number(names: [Text]) -> Int? {
+  claim (result is none) == every name in names { name.parse_digits(10) is none }
+  claim if result is some(highest) {
+    (any name in names { name.parse_digits(10) == highest })
+      and every name in names { (name.parse_digits(10) else 0) <= highest }
+  }
+
+  names.filter_map(name => name.parse_digits(10)).max()
 }
 
 pub fn read_table<T: Owned>(path: Path, parse: fn(Str) -> T fails BadTable) -> T {

@@ -136,6 +136,41 @@ test "held collections go out once their firsts are answered" with scenarios {
   })
 }
 
+// Builds one new collection, and expects its file in the given run's folder.
+fn expect_next_run(run: Str) {
+  write_file("one.csv", "{due_header}for-{run},ann,gym,2027-01-11,core,5\n")
+  path = "book/runs/{run}/2027-01-11_core_gym.json"
+  expect run_command("build book one.csv") == printed("{path}: 0 first, 1 recurring, 5 cents\n")
+  expect (read_file(path) else "").contains("for-{run}")
+}
+
+test "runs are numbered in turn, and a build with no files takes no number" with scenarios {
+  with_book(
+    () => for number in 1..=12 {
+      run = number.zero_pad(4)
+      expect_next_run(run)
+      expect run_command("build book one.csv").stdout
+        .starts_with("no new files, and the latest are in book/runs/{run}\n")
+    }
+  )
+}
+
+test "a run's number is one more than the highest, whatever else is in runs/" with scenarios {
+  (highest, next, after) = each(
+    ("0041", "0042", "0043"),
+    ("9999", "10000", "10001"),
+    ("4294967295", "4294967296", "4294967297"),
+  )
+  with_book(() => {
+    for name in ["0002", highest, "0007", "sent", "99999.zip"] {
+      write_file("book/runs/{name}/note.txt", "")
+    }
+
+    expect_next_run(next)
+    expect_next_run(after)
+  })
+}
+
 test "a day with nothing due makes no run" with scenarios {
   with_book(() => {
     write_file("empty.csv", due_header)
