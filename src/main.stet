@@ -9,6 +9,15 @@ import ./intake { IdInUse }
 import ./tables
 import ./workers { BuiltFile, WorkerCount }
 
+// Only these change any file.
+claim never uses files except [
+  files.read,
+  book.create,
+  book.open,
+  book.Book.save_history,
+  book.Book.save_run,
+]
+
 // Builds direct debit files, and marks each collection as the first on its mandate or recurring.
 data Options { command: Command }
 
@@ -88,6 +97,22 @@ fn report_error(exit_code: u8, message: Str) -> u8 {
 }
 
 fn main() -> u8 {
+  claim cli.read<Options> failed _ or run called
+
+  // A lost report exits with 3, and a command that fails never exits with 0 or 3.
+  claim if run returned _ {
+    result == if io.write_stdout failed _ { 3 } else { 0 }
+  }
+
+  claim if run failed _ { result is 1 | 2 }
+
+  // The exit code 1 says that the command saved nothing.
+  claim if result == 1 {
+    book.create never called
+      and book.Book.save_history never called
+      and book.Book.save_run never called
+  }
+
   options = cli.read<Options>("sequencer") catch e { return cli.report(e) }
   report = run(options.command) catch failure {
     return match failure {

@@ -1,7 +1,7 @@
 // These tests run the real main on a simulated machine.
 import server/scenarios {
   CommandResult, check_all_or_nothing, check_concurrent, main_host, read_file, run_command,
-  write_file,
+  start_command, write_file,
 }
 
 const history = """
@@ -195,6 +195,20 @@ test "a build that's refused changes nothing" with scenarios {
 
     expect read_file("book/history.csv") == history
     expect read_file("book/runs/0001/2027-01-11_core_gym.json") is none
+  })
+}
+
+test "a lost report exits with 3, and the work is done" with scenarios {
+  (command, saved_row) = each(
+    ("build book due.csv", "cy-1,cy,gym,2027-01-11,core,1999,first,pending"),
+    ("results book results.csv", "bo-1,bo,gym,2027-01-04,core,2500,first,returned"),
+  )
+  with_book(() => {
+    process = start_command(command, has_piped_output: true)
+    process.close_output()
+    expect process.wait_for_exit(10s) == 3
+    expect process.stderr().starts_with("sequencer: the work is done, but its report was lost: ")
+    expect (read_file("book/history.csv") else "").contains(saved_row)
   })
 }
 
