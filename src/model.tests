@@ -1,40 +1,96 @@
-// Plays generated days of collections and results through the real main, and compares each file
+// Plays generated days of collections and results through the real main, and compares the book
 // with a plain model of the spec. The model calls none of the program's code.
 import json
-import server/scenarios { read_file, run_command, write_file }
+import random
+import server/scenarios { CommandResult, main_host, read_file, run_command, write_file }
 import ./main
 
 type Customer = ann | bo | cy
 type Creditor = gym | pool | spa
 type Answer = settled | returned | rejected
 type Amount = Int where 1 <= it <= 100_000
-type Day = Int where 11 <= it <= 12
 type Workers = Int where 1 <= it <= 3
+
+table Day | date: Str {
+  usual   | "2027-01-11"
+  next    | "2027-01-12"
+  late    | "2027-01-28"
+  last    | "2027-01-31"
+  past    | "1999-12-30"
+  leap    | "2028-02-29"
+  far     | "9999-12-01"
+}
 
 data Debit { customer: Customer, creditor: Creditor, day: Day, is_b2b: Bool, cents: Amount }
 
-// Each answer is for one of the collections sent so far, counted back from the last.
-data Round { debits: Debits, workers: Workers, answers: Answers }
+// A row of a due file. A number picks one of the earlier collections, counted back from the last.
+type Row =
+  | new(Debit)
+  | held_again(u8, Day?)  // With a day, it's moved there.
+  | sent_again(u8)
+  | listed_twice(u8)
 
-type Debits = List<Debit> where it.size <= 6
+// Each answer is for one of the collections sent so far, counted back from the last.
+data Round { rows: Rows, workers: Workers, answers: Answers }
+
+type Rows = List<Row> where it.size <= 8
 type Answers = List<(u8, Answer)> where it.size <= 6
 type Rounds = List<Round> where it.size <= 4
 
-data Sent { id: Text, customer: Customer, is_first: Bool, answers: List<Answer> = [] }
+data Listed { id: Text, debit: Debit }
+data Sent { listed: Listed, is_first: Bool, answers: List<Answer> = [] }
+
+// `run_files` has the contents of each file that a build has reported, by its path.
+data Model {
+  sent: List<Sent> = [],
+  held: List<Listed> = [],
+  run_count: Int = 0,
+  run_files: Map<Text, List<u8>> = Map(),
+}
 
 // What the files say of one collection.
 data Filed { id: Text, mandate: Text, sequence: Text, cents: Int, file: Text }
 
-fn Debit.file(self) -> Text { "2027-01-{@day}_{@scheme()}_{@creditor}.json" }
+const due_header = "id,mandate,creditor,date,scheme,amount_cents"
+
+fn Debit.file(self) -> Text { "{@day.date}_{@scheme()}_{@creditor}.json" }
 
 fn Debit.scheme(self) -> Text {
   if @is_b2b { "b2b" } else { "core" }
 }
 
+fn Listed.line(self) -> Text {
+  "{@id},{@debit.customer},{@debit.creditor},{@debit.day.date},{@debit.scheme()},{@debit.cents}"
+}
+
+fn Sent.status(self) -> Text {
+  if @answers.has(:returned) { "returned" } else { @answers.first()?.name else "pending" }
+}
+
+fn Sent.line(self) -> Text {
+  "{@listed.line()},{if @is_first { "first" } else { "recurring" }},{@status()}"
+}
+
+fn Model.sent_for(self, customer: Customer) -> List<Sent> {
+  @sent.filter(each => each.listed.debit.customer == customer)
+}
+
+fn Model.next_for(self, customer: Customer) -> Text {
+  past = @sent_for(customer)
+  if past.any(each => each.status() == "settled") { return "recurring" }
+  if past.any(each => each.is_first and each.status() == "pending") { "held" } else { "first" }
+}
+
+fn counted_back<T: Copy + Owned>(items: [T], back: u8) -> T? {
+  if items.is_empty() { none } else { items[items.size - 1 - Int(back) % items.size] }
+}
+
 // Reads the files that a report names, and checks each one's count and control total.
-fn read_filed(report: Str) -> List<Filed> {
+fn read_filed(report: Str, edit model: Model) -> List<Filed> {
   var filed = List<Filed>()
-  for line in report.lines().filter(line => line.starts_with("book/runs/")) {
+  lines = report.lines().filter(line => line.starts_with("book/runs/"))
+  if not lines.is_empty() { model.run_count += 1 }
+  for line in lines {
     path = line.cut(':').0
     contents = read_file(path) else panic("the report names a file that's missing")
     doc = json.parse(contents)
@@ -51,54 +107,85 @@ fn read_filed(report: Str) -> List<Filed> {
 
     expect doc.at("count").int() == entries.size
     expect doc.at("control_total_cents").int() == entries.sum(entry => entry.cents)
-    expect path.ends_with("/{entries[0].file}")
+    expect path == "book/runs/{model.run_count.zero_pad(4)}/{entries[0].file}"
+    expect not model.run_files.has(path)
+    model.run_files[path] = copy contents.bytes
     filed.append(entries)
   }
 
   filed
 }
 
-fn play_build(number: Int, round: Round, edit sent: List<Sent>, edit held: List<Text>) {
-  var due = List<(Text, Debit)>(), text = "id,mandate,creditor,date,scheme,amount_cents\n"
-  for index, debit in round.debits {
-    id = "c{number}-{index}"
-    due.push((id, debit))
-    text += "{id},{debit.customer},{debit.creditor},2027-01-{debit.day},{debit.scheme()},{debit.cents}\n"
-  }
-
-  write_file("due.csv", text)
-  build = run_command("build book due.csv --workers {round.workers}")
-  expect build.exit_code == 0
-  filed = read_filed(build.stdout)
-
-  for customer in Customer.all {
-    past = sent.filter(each => each.customer == customer)
-    own_due = due.filter(((_, debit)) => debit.customer == customer)
-    own_filed = filed.filter(each => each.mandate == customer.name)
-    is_first = not past.any(each => each.answers.has(:settled) and not each.answers.has(:returned))
-    if not is_first {
-      expect own_filed.size == own_due.size
-    } else if past.any(each => each.is_first and each.answers.is_empty()) {
-      expect own_filed.is_empty()
-    } else {
-      expect own_filed.size == min(own_due.size, 1)
+fn list_rows(number: Int, rows: Rows, model: Model) -> List<Listed> {
+  var listed = List<Listed>()
+  for index, row in rows {
+    each_row: Listed? = match row {
+      :new(debit) => Listed { id: "c{number}-{index}", debit }
+      :held_again(back, day) => counted_back(model.held, back).map(was => Listed {
+        id: was.id,
+        debit: Debit { ..was.debit, day: day else was.debit.day },
+      })
+      :sent_again(back) => counted_back(model.sent, back)?.listed
+      :listed_twice(back) => counted_back(listed, back)
     }
 
-    for (id, debit) in own_due {
-      entry = own_filed.first_where(each => each.id == id) else {
-        held.push(id)
+    if each_row is some(found) { listed.push(found) }
+  }
+
+  listed
+}
+
+fn play_build(number: Int, round: Round, edit model: Model) {
+  listed = list_rows(number, round.rows, model)
+  write_file("due.csv", "{due_header}\n" + listed.map(each => "{each.line()}\n").join(""))
+  build = run_command("build book due.csv --workers {round.workers}")
+
+  // A held collection that's listed twice may have been given two dates.
+  if listed.any(a => listed.any(b => a.id == b.id and a != b)) {
+    expect build.exit_code == 1
+    return
+  }
+
+  expect build.exit_code == 0
+  filed = read_filed(build.stdout, edit model)
+
+  var due = List<Listed>()
+  for each in listed {
+    if not model.sent.any(sent => sent.listed.id == each.id) { due.push_unique(each) }
+  }
+
+  model.held.retain(held => not due.any(each => each.id == held.id))
+  expect filed.all(entry => due.any(each => each.id == entry.id))
+
+  for customer in Customer.all {
+    next = model.next_for(customer)
+    own_due = due.filter(each => each.debit.customer == customer)
+    own_filed = filed.filter(each => each.mandate == customer.name)
+    expect own_filed.size == match next {
+      "recurring" => own_due.size
+      "first" => min(own_due.size, 1)
+      else => 0
+    }
+
+    for each in own_due {
+      entry = own_filed.first_where(entry => entry.id == each.id) else {
+        model.held.push(each)
         continue
       }
 
-      expect entry.sequence == if is_first { "first" } else { "recurring" }
-      expect entry.cents == debit.cents and entry.file == debit.file()
-      if is_first { expect own_due.all(((_, other)) => other.day >= debit.day) }
-      sent.push(Sent { id, customer, is_first })
+      is_first = next == "first"
+      expect entry.sequence == next
+      expect entry.cents == each.debit.cents and entry.file == each.debit.file()
+      if is_first {
+        expect own_due.all(other => other.debit.day.date >= each.debit.day.date)
+      }
+
+      model.sent.push(Sent { listed: each, is_first })
     }
   }
 
-  held_rows = read_file("book/held.csv") else panic("a build writes held.csv")
-  expect held_rows.lines()[1..].map(row => "{row.cut(',').0}").sorted() == held.sorted()
+  // Everything that was filed was matched with a due collection of its own.
+  expect filed.all(entry => model.sent.count(sent => sent.listed.id == entry.id) == 1)
 }
 
 fn play_results(answers: Answers, edit sent: List<Sent>) {
@@ -107,7 +194,7 @@ fn play_results(answers: Answers, edit sent: List<Sent>) {
   for (back, answer) in answers {
     edit target = answered[sent.size - 1 - Int(back) % sent.size]
     target.answers.push(answer)
-    text += "{target.id},{answer}\n"
+    text += "{target.listed.id},{answer}\n"
   }
 
   is_contradictory = answered.any(
@@ -118,14 +205,72 @@ fn play_results(answers: Answers, edit sent: List<Sent>) {
   if not is_contradictory { sent = answered }
 }
 
-test "the files agree with a plain model of the spec" (rounds: Rounds) with scenarios {
-  set_time_limit(120s)
+fn sorted_rows(path: Str) -> List<Text> {
+  contents = read_file(path) else panic("the book has lost a file")
+  contents.lines()[1..].map(row => "{row}").sorted()
+}
+
+fn expect_book_agrees(model: Model) {
+  expect sorted_rows("book/history.csv") == model.sent.map(each => each.line()).sorted()
+  expect sorted_rows("book/held.csv") == model.held.map(each => each.line()).sorted()
+
+  // runs/ has just the files that were reported, as they were then.
+  var run_files = main_host().edit_disk(disk => disk.files)
+  run_files.retain((path, _) => path.starts_with("book/runs/"))
+  expect run_files == model.run_files
+
+  var status = "mandate,next,pending\n"
+  for customer in Customer.all.filter(each => not model.sent_for(each).is_empty()) {
+    pending = model.sent_for(customer).count(each => each.status() == "pending")
+    status += "{customer},{model.next_for(customer)},{pending}\n"
+  }
+
+  expect run_command("status book") == CommandResult { stdout: status }
+}
+
+fn play(rounds: [Round]) {
   scenarios.run(main.main, autostart: false, () => {
     expect run_command("init book").exit_code == 0
-    var sent = List<Sent>(), held = List<Text>()
+    var model = Model {}
     for number, round in rounds {
-      play_build(number, round, edit sent, edit held)
-      play_results(round.answers, edit sent)
+      play_build(number, round, edit model)
+      expect_book_agrees(model)
+      play_results(round.answers, edit model.sent)
+      expect_book_agrees(model)
     }
   })
+}
+
+test "the files agree with a plain model of the spec" (rounds: Rounds) with scenarios {
+  set_time_limit(120s)
+  play(rounds)
+}
+
+fn pick<T: Copy + Owned>(edit rng: random.Rng, items: [T]) -> T { items[rng.below(items.size)] }
+
+fn busy_round(edit rng: random.Rng) -> Round {
+  days = [pick(edit rng, Day.all), pick(edit rng, Day.all)]
+  rows = List.filled_by(8, _ => match rng.below(8) {
+    0 => Row.held_again(u8(rng.below(256)), none)
+    1 => Row.held_again(u8(rng.below(256)), pick(edit rng, Day.all))
+    2 => Row.sent_again(u8(rng.below(256)))
+    3 => Row.listed_twice(u8(rng.below(256)))
+    else => Row.new(Debit {
+      customer: pick(edit rng, Customer.all),
+      creditor: pick(edit rng, Creditor.all),
+      day: pick(edit rng, days),
+      is_b2b: rng.below(2) == 0,
+      cents: 1 + rng.below(100_000),
+    })
+  })
+
+  answers = List.filled_by(rng.below(3), _ => (u8(rng.below(8)), pick(edit rng, Answer.all)))
+  Round { rows, workers: 1 + rng.below(3), answers }
+}
+
+// Generated rounds are few and short, so they seldom keep a collection held for long.
+test "a busy fortnight agrees with the model too" with scenarios {
+  set_time_limit(120s)
+  var rng = random.new(each(0..10))
+  play(List.filled_by(14, _ => busy_round(edit rng)))
 }
