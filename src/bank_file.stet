@@ -1,7 +1,7 @@
 // The file that the bank gets for one creditor, collection date and scheme.
 import json { Json }
 import time
-import ./collection { Cents, Id, Sequence }
+import ./collection { Cents, Collection, Id, Sequence }
 
 pub data Entry { id: Id, mandate: Id, sequence: Sequence, amount_cents: Cents }
 
@@ -18,10 +18,27 @@ pub type BankFile {
 
 pub BankFile is Json
 
+// The collection that an entry of this file asks the bank for.
+pub spec fn BankFile.collection_of(self, entry: Entry) -> Collection {
+  Collection {
+    id: entry.id,
+    mandate: entry.mandate,
+    creditor: @creditor,
+    date: @date,
+    scheme: @scheme,
+    amount_cents: entry.amount_cents,
+  }
+}
+
+pub spec fn BankFile.times_listed(self, collection: Collection) -> Int {
+  @entries.count(entry => @collection_of(entry) == collection)
+}
+
 pub data TotalTooLarge { file_name: Text }
 
 pub fn BankFile.new(creditor: Id, date: time.Date, scheme: Id) -> BankFile {
   claim result.entries.is_empty()
+  claim result.creditor == creditor and result.date == date and result.scheme == scheme
 
   BankFile { creditor, date, scheme }
 }
@@ -29,6 +46,13 @@ pub fn BankFile.new(creditor: Id, date: time.Date, scheme: Id) -> BankFile {
 pub fn BankFile.add(edit self, take entry: Entry) {
   claim fails == (old @control_total_cents + old entry.amount_cents > Int.max_value())
   claim @entries == if succeeds { old @entries + [old entry] } else { old @entries }
+  claim @creditor == old @creditor and @date == old @date and @scheme == old @scheme
+  claim if succeeds {
+    every collection: Collection {
+      @times_listed(collection)
+        == (old self).times_listed(collection) + Int(@collection_of(entry) == collection)
+    }
+  }
 
   @control_total_cents = @control_total_cents.checked_add(entry.amount_cents)
     else fail TotalTooLarge { file_name: @name() }
@@ -38,6 +62,7 @@ pub fn BankFile.add(edit self, take entry: Entry) {
 
 pub fn BankFile.contents(self) -> Text {
   claim json.try_decode<BankFile>(result) == self
+  claim json.spells(result, self)
 
   json.encode(self)
 }

@@ -1,21 +1,52 @@
 // Builds the files for the due collections, on parallel workers that share one mandate history.
 import cores
+import json
 import ./bank_file { BankFile, Entry }
 import ./collection { Collection, Id, Record, Sequence }
 import ./history { History }
 
 pub type WorkerCount = Int where it >= 1
 
-pub data BuiltFile { name: Text, count: Int, firsts: Int, control_total_cents: Int, contents: Text }
+// `source` is what the bank will read in `contents`. Only proofs use it, so it takes no memory.
+pub type BuiltFile {
+  pub readonly name: Text,
+  pub readonly count: Int,
+  pub readonly firsts: Int,
+  pub readonly control_total_cents: Int,
+  pub readonly contents: Text,
+  pub readonly source: ProofOnly<BankFile>,
+}
+  claim json.spells(@contents, @source)
+  claim @count == @source.count and @control_total_cents == @source.control_total_cents
 
 // `held` has the collections that went into no file, since their mandate's first is pending.
 pub data Output { files: List<BuiltFile> = [], held: List<Collection> = [] }
+
+pub spec fn times_filed(files: [BuiltFile], collection: Collection) -> Int {
+  files.sum(file => file.source.times_listed(collection))
+}
+
+// How often the collection is in a file or is held.
+spec fn Output.times_placed(self, collection: Collection) -> Int {
+  times_filed(@files, collection) + @held.count_of(collection)
+}
+
+// Each collection is in a file or is held, as often as it's due. Nothing else is.
+spec fn Output.places_all(self, due: [Collection]) -> Bool {
+  every collection: Collection { @times_placed(collection) == due.count_of(collection) }
+}
+
+spec fn have_one_date(collections: [Collection]) -> Bool {
+  every collection in collections { collection.date == collections[0].date }
+}
 
 locked port Mandates = History { next_sequence, add, snapshot }
 
 // Returns the output, and the history with each collection in those files added as pending. The due
 // collections' ids have to be distinct, and new to the history.
 pub fn run(take history: History, due: [Collection], workers: WorkerCount) -> (Output, History) {
+  claim if succeeds { result.0.places_all(due) }
+
   with Mandates = take history {
     output = build_files(due, workers)
     (output, Mandates.snapshot())
@@ -25,21 +56,80 @@ pub fn run(take history: History, due: [Collection], workers: WorkerCount) -> (O
 // The workers finish one date before they start the next. Otherwise a later collection could win a
 // mandate's first, and hold up an earlier one until after both dates.
 fn build_files(due: [Collection], workers: WorkerCount) -> Output {
+  claim if succeeds { result.places_all(due) }
+
   var output = Output {}
   by_date = due.sorted_by(collection => collection.date)
-  for same_date in by_date.chunks_by(collection => collection.date) {
-    for part in take cores.map(share_out(same_date, workers), share => build_share(share)) {
-      output.files.append(take part.files)
-      output.held.append(take part.held)
+  dates = by_date.chunks_by(collection => collection.date)
+  for at, same_date in dates {
+    invariant every collection: Collection {
+      output.times_placed(collection) == dates[..at].sum(done => done.count_of(collection))
     }
+
+    output.append(build_date(same_date, workers))
   }
 
+  prove identical(dates.flat_map(done => done), by_date)
+  prove every collection: Collection {
+    dates.sum(done => done.count_of(collection)) == due.count_of(collection)
+  } by {
+    count_by_pieces(dates, collection)
+    permutation_count_of(by_date, due, collection)
+  }
+
+  prove output.places_all(due)
+  spec unsorted = output.files
   output.files.sort_by(file => file.name[..])
+  prove every collection: Collection {
+    times_filed(output.files, collection) == times_filed(unsorted, collection)
+  } by {
+    permutation_sum(output.files, unsorted, file => file.source.times_listed(collection))
+  }
+
   output
+}
+
+fn build_date(due: [Collection], workers: WorkerCount) -> Output {
+  proved require have_one_date(due)
+  claim if succeeds { result.places_all(due) }
+
+  var output = Output {}
+  shares = share_out(due, workers)
+  parts = cores.map(shares, share => build_share(share))
+  prove every at in 0..shares.size { parts[at].places_all(shares[at]) }
+  for at, part in take parts {
+    invariant every collection: Collection {
+      output.times_placed(collection) == shares[..at].sum(done => done.count_of(collection))
+    }
+
+    prove part.places_all(shares[at])
+    output.append(part)
+  }
+
+  output
+}
+
+fn Output.append(edit self, take other: Output) {
+  claim @files == old @files + other.files and @held == old @held + other.held
+  claim every collection: Collection {
+    @times_placed(collection)
+      == (old self).times_placed(collection) + other.times_placed(collection)
+  }
+
+  @files.append(take other.files)
+  @held.append(take other.held)
 }
 
 // Deals the creditors out to the workers in turn, each with all of its collections.
 fn share_out(due: [Collection], workers: WorkerCount) -> List<List<Collection>> {
+  claim every collection: Collection {
+    result.sum(share => share.count_of(collection)) == due.count_of(collection)
+  }
+
+  claim every share in result {
+    every collection in share { due.has(collection) }
+  }
+
   var shares = List<List<Collection>>(), worker_of = Map<Id, Int>()
   for collection in due {
     next_worker = worker_of.size % workers
@@ -53,17 +143,35 @@ fn share_out(due: [Collection], workers: WorkerCount) -> List<List<Collection>> 
 
 // This is one worker's job for one date.
 fn build_share(share: [Collection]) -> Output {
+  proved require have_one_date(share)
+  claim if succeeds { result.places_all(share) }
+
   var files = Map<(Id, Id), BankFile>(), held = List<Collection>()
-  for collection in share {
+  for at, collection in share {
+    invariant every key, file in files {
+      key == (file.creditor, file.scheme) and file.date == share[0].date
+    }
+
+    invariant every other: Collection {
+      files.values().sum(file => file.times_listed(other)) + held.count_of(other)
+        == share[..at].count_of(other)
+    }
+
     sequence = claim_sequence(collection) else {
       held.push(collection)
       continue
     }
 
+    spec before = files
     Collection { id, mandate, creditor, date, scheme, amount_cents } = collection
     edit file =
       files.get_or_insert_by((creditor, scheme), () => BankFile.new(creditor, date, scheme))
     file.add(Entry { id, mandate, sequence, amount_cents })
+    prove file.collection_of(Entry { id, mandate, sequence, amount_cents }) == collection
+    prove every other: Collection {
+      files.values().sum(each => each.times_listed(other))
+        == before.values().sum(each => each.times_listed(other)) + Int(other == collection)
+    }
   }
 
   Output { files: files.values().map(finish), held }
@@ -83,11 +191,19 @@ fn claim_sequence(collection: Collection) -> Sequence? {
 }
 
 fn finish(file: BankFile) -> BuiltFile {
+  claim result.source == file
+
   BuiltFile {
     name: file.name(),
     count: file.count,
     firsts: file.entries.count(entry => entry.sequence is :first),
     control_total_cents: file.control_total_cents,
     contents: file.contents(),
+    source: proof_only(file),
   }
+}
+
+proof fn count_by_pieces(pieces: [List<Collection>], collection: Collection) {
+  claim pieces.sum(piece => piece.count_of(collection))
+    == pieces.flat_map(piece => piece).count_of(collection)
 }
