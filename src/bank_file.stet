@@ -1,7 +1,7 @@
 // The file that the bank gets for one creditor, collection date and scheme.
 import json { Json }
 import time
-import ./collection { Cents, Collection, Id, Sequence }
+import ./collection { Cents, Collection, Id, Record, Sequence }
 
 pub data Entry { id: Id, mandate: Id, sequence: Sequence, amount_cents: Cents }
 
@@ -18,9 +18,9 @@ pub type BankFile {
 
 pub BankFile is Json
 
-// The collection that an entry of this file asks the bank for.
-pub spec fn BankFile.collection_of(self, entry: Entry) -> Collection {
-  Collection {
+// What the history should have for an entry of this file, until the bank answers.
+pub spec fn BankFile.record_of(self, entry: Entry) -> Record {
+  collection = Collection {
     id: entry.id,
     mandate: entry.mandate,
     creditor: @creditor,
@@ -28,10 +28,12 @@ pub spec fn BankFile.collection_of(self, entry: Entry) -> Collection {
     scheme: @scheme,
     amount_cents: entry.amount_cents,
   }
+
+  Record { collection, sequence: entry.sequence, status: :pending }
 }
 
-pub spec fn BankFile.times_listed(self, collection: Collection) -> Int {
-  @entries.count(entry => @collection_of(entry) == collection)
+pub spec fn BankFile.times_listed(self, record: Record) -> Int {
+  @entries.count(entry => @record_of(entry) == record)
 }
 
 pub data TotalTooLarge { file_name: Text }
@@ -48,9 +50,8 @@ pub fn BankFile.add(edit self, take entry: Entry) {
   claim @entries == if succeeds { old @entries + [old entry] } else { old @entries }
   claim @creditor == old @creditor and @date == old @date and @scheme == old @scheme
   claim if succeeds {
-    every collection: Collection {
-      @times_listed(collection)
-        == (old self).times_listed(collection) + Int(@collection_of(entry) == collection)
+    every record: Record {
+      @times_listed(record) == (old self).times_listed(record) + Int(@record_of(entry) == record)
     }
   }
 

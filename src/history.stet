@@ -16,6 +16,14 @@ pub type History {
   claim every mandate: Id {
     (@settled_counts.get(mandate) else 0) == settled(@records, mandate)
   }
+  // What was sent is never forgotten, and keeps its details and its mark.
+  claim every method {
+    every id, was in old @records {
+      @records.get(id) is some(now)
+        and now.collection == was.collection
+        and now.sequence == was.sequence
+    }
+  }
 
 spec fn pending_firsts(records: Map<Id, Record>, mandate: Id) -> Int {
   records.values().count(
@@ -44,7 +52,11 @@ pub fn History.new() -> History {
 }
 
 // Copies the history out of a port that shares it.
-pub fn History.snapshot(self) -> History { self }
+pub fn History.snapshot(self) -> History {
+  claim identical(result, self)
+
+  self
+}
 
 // Returns how to mark the mandate's next collection, or none if that has to wait for the bank's
 // answer to a pending first.

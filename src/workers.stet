@@ -22,8 +22,17 @@ pub type BuiltFile {
 // `held` has the collections that went into no file, since their mandate's first is pending.
 pub data Output { files: List<BuiltFile> = [], held: List<Collection> = [] }
 
+spec fn times_listed(files: [BuiltFile], record: Record) -> Int {
+  files.sum(file => file.source.times_listed(record))
+}
+
 pub spec fn times_filed(files: [BuiltFile], collection: Collection) -> Int {
-  files.sum(file => file.source.times_listed(collection))
+  times_listed(files, pending(collection, :first))
+    + times_listed(files, pending(collection, :recurring))
+}
+
+spec fn pending(collection: Collection, sequence: Sequence) -> Record {
+  Record { collection, sequence, status: :pending }
 }
 
 // How often the collection is in a file or is held.
@@ -34,6 +43,18 @@ spec fn Output.times_placed(self, collection: Collection) -> Int {
 // Each collection is in a file or is held, as often as it's due. Nothing else is.
 spec fn Output.places_all(self, due: [Collection]) -> Bool {
   every collection: Collection { @times_placed(collection) == due.count_of(collection) }
+}
+
+// What was added to the history is just what's in the files, with the same marks and amounts.
+spec fn Output.was_recorded(self) -> Bool {
+  every record: Record {
+    Mandates.add(record).calls.size == times_listed(@files, record)
+  }
+}
+
+// A collection is only held if the history had no mark for it.
+spec fn Output.had_to_hold(self) -> Bool {
+  every collection in @held { claim_sequence(collection) returned none }
 }
 
 spec fn have_one_date(collections: [Collection]) -> Bool {
@@ -47,6 +68,19 @@ locked port Mandates = History { next_sequence, add, snapshot }
 pub fn run(take history: History, due: [Collection], workers: WorkerCount) -> (Output, History) {
   claim if succeeds { result.0.places_all(due) }
 
+  // A proof can't look inside the shared history. So `build_files` claims what's added to it, and
+  // these say that it's read back after all of that.
+  claim build_files.calls.size == 1
+  claim never uses History.add except [build_files]
+  claim before History.snapshot(_) { build_files returned _ }
+  claim if succeeds {
+    last build_files returned output and identical(output, result.0)
+  }
+
+  claim if succeeds {
+    last History.snapshot returned updated and identical(updated, result.1)
+  }
+
   with Mandates = take history {
     output = build_files(due, workers)
     (output, Mandates.snapshot())
@@ -57,6 +91,8 @@ pub fn run(take history: History, due: [Collection], workers: WorkerCount) -> (O
 // mandate's first, and hold up an earlier one until after both dates.
 fn build_files(due: [Collection], workers: WorkerCount) -> Output {
   claim if succeeds { result.places_all(due) }
+  claim if succeeds { result.was_recorded() }
+  claim if succeeds { result.had_to_hold() }
 
   var output = Output {}
   by_date = due.sorted_by(collection => collection.date)
@@ -65,6 +101,9 @@ fn build_files(due: [Collection], workers: WorkerCount) -> Output {
     invariant every collection: Collection {
       output.times_placed(collection) == dates[..at].sum(done => done.count_of(collection))
     }
+
+    invariant output.was_recorded()
+    invariant output.had_to_hold()
 
     output.append(build_date(same_date, workers))
   }
@@ -80,10 +119,10 @@ fn build_files(due: [Collection], workers: WorkerCount) -> Output {
   prove output.places_all(due)
   spec unsorted = output.files
   output.files.sort_by(file => file.name[..])
-  prove every collection: Collection {
-    times_filed(output.files, collection) == times_filed(unsorted, collection)
+  prove every record: Record {
+    times_listed(output.files, record) == times_listed(unsorted, record)
   } by {
-    permutation_sum(output.files, unsorted, file => file.source.times_listed(collection))
+    permutation_sum(output.files, unsorted, file => file.source.times_listed(record))
   }
 
   output
@@ -92,12 +131,26 @@ fn build_files(due: [Collection], workers: WorkerCount) -> Output {
 fn build_date(due: [Collection], workers: WorkerCount) -> Output {
   proved require have_one_date(due)
   claim if succeeds { result.places_all(due) }
+  claim if succeeds { result.was_recorded() }
+  claim if succeeds { result.had_to_hold() }
 
   var output = Output {}
   shares = share_out(due, workers)
   parts = cores.map(shares, share => build_share(share))
   prove every at in 0..shares.size { parts[at].places_all(shares[at]) }
+  prove every record: Record {
+    Mandates.add(record).calls.size == parts.sum(part => times_listed(part.files, record))
+  }
+
+  prove every part in parts { part.had_to_hold() }
+  spec all_parts = parts
   for at, part in take parts {
+    invariant output.had_to_hold()
+    invariant every record: Record {
+      times_listed(output.files, record)
+        == all_parts[..at].sum(done => times_listed(done.files, record))
+    }
+
     invariant every collection: Collection {
       output.times_placed(collection) == shares[..at].sum(done => done.count_of(collection))
     }
@@ -114,6 +167,11 @@ fn Output.append(edit self, take other: Output) {
   claim every collection: Collection {
     @times_placed(collection)
       == (old self).times_placed(collection) + other.times_placed(collection)
+  }
+
+  claim every record: Record {
+    times_listed(@files, record)
+      == times_listed(old @files, record) + times_listed(other.files, record)
   }
 
   @files.append(take other.files)
@@ -145,6 +203,8 @@ fn share_out(due: [Collection], workers: WorkerCount) -> List<List<Collection>> 
 fn build_share(share: [Collection]) -> Output {
   proved require have_one_date(share)
   claim if succeeds { result.places_all(share) }
+  claim if succeeds { result.was_recorded() }
+  claim if succeeds { result.had_to_hold() }
 
   var files = Map<(Id, Id), BankFile>(), held = List<Collection>()
   for at, collection in share {
@@ -153,9 +213,14 @@ fn build_share(share: [Collection]) -> Output {
     }
 
     invariant every other: Collection {
-      files.values().sum(file => file.times_listed(other)) + held.count_of(other)
+      times_in(files, pending(other, :first))
+          + times_in(files, pending(other, :recurring))
+          + held.count_of(other)
         == share[..at].count_of(other)
     }
+
+    invariant every record: Record { Mandates.add(record).calls.size == times_in(files, record) }
+    invariant every other in held { claim_sequence(other) returned none }
 
     sequence = claim_sequence(collection) else {
       held.push(collection)
@@ -167,19 +232,30 @@ fn build_share(share: [Collection]) -> Output {
     edit file =
       files.get_or_insert_by((creditor, scheme), () => BankFile.new(creditor, date, scheme))
     file.add(Entry { id, mandate, sequence, amount_cents })
-    prove file.collection_of(Entry { id, mandate, sequence, amount_cents }) == collection
-    prove every other: Collection {
-      files.values().sum(each => each.times_listed(other))
-        == before.values().sum(each => each.times_listed(other)) + Int(other == collection)
+    prove file.record_of(Entry { id, mandate, sequence, amount_cents })
+      == pending(collection, sequence)
+    prove every record: Record {
+      times_in(files, record)
+        == times_in(before, record) + Int(record == pending(collection, sequence))
     }
   }
 
   Output { files: files.values().map(finish), held }
 }
 
+spec fn times_in(files: Map<(Id, Id), BankFile>, record: Record) -> Int {
+  files.values().sum(file => file.times_listed(record))
+}
+
 // Marks the collection and records it as pending, or returns none if it has to be held. No other
 // worker can come between the check and the mark, so only one of them gets a mandate's first.
 fn claim_sequence(collection: Collection) -> Sequence? {
+  claim last Mandates.next_sequence(collection.mandate) returned mark and mark == result
+  claim every record: Record {
+    Mandates.add(record).calls.size
+      == Int(result is some(sequence) and record == pending(collection, sequence))
+  }
+
   atomic Mandates {
     sequence = try Mandates.next_sequence(collection.mandate)
     Mandates.add(Record { collection, sequence, status: :pending }) catch _ {
@@ -191,7 +267,7 @@ fn claim_sequence(collection: Collection) -> Sequence? {
 }
 
 fn finish(file: BankFile) -> BuiltFile {
-  claim result.source == file
+  claim result.source == file and result.name == file.name()
 
   BuiltFile {
     name: file.name(),
