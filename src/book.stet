@@ -57,6 +57,10 @@ pub fn Book.save_history(self, history: History) {
 pub fn Book.held_path(self) -> Path { "{@folder}/held.csv" }
 
 pub fn Book.read_held(self) -> Map<Id, Collection> {
+  claim if succeeds {
+    every id, collection in result { collection.id == id }
+  }
+
   if io.exists(@held_path()) { read_table(@held_path(), tables.read_held) } else { Map() }
 }
 

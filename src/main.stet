@@ -5,7 +5,9 @@ import io
 import system
 import ./bank_file { TotalTooLarge }
 import ./book { BadFile }
+import ./collection { Collection }
 import ./intake { IdInUse }
+import ./plan
 import ./tables
 import ./workers { BuiltFile, WorkerCount }
 
@@ -42,23 +44,50 @@ fn init(folder: Path) -> Text {
 }
 
 fn build(folder: Path, due_files: [cli.File], worker_count: WorkerCount) -> Text {
+  // The plan is made from all that the book and the due files hold, and is saved as it is.
+  claim before plan.make(history, held, listed, _) {
+    (last book.Book.read_history returned in_book and identical(in_book, history))
+      and (last book.Book.read_held returned waiting and identical(waiting, held))
+      and (last read_due(files) returned rows and identical(files, due_files) and rows == listed)
+  }
+
+  claim before book.Book.save_run(_, history, held, files) {
+    last plan.make returned made
+      and identical(history, made.history)
+      and held == made.held
+      and identical(files, made.files)
+  }
+
+  claim if succeeds { book.Book.save_run returned _ }
+
   // The lock comes first, since one of the due files may be the book's own held.csv.
   opened = book.open(folder)
   history = opened.read_history()
-  listed = due_files.flat_map(file => book.read_table(file.path(), tables.read_collections))
-  selected = intake.select(history, opened.read_held(), listed)
+  listed = read_due(due_files)
+  made = plan.make(history, opened.read_held(), listed, worker_count)
+  opened.save_run(made.history, made.held, made.files)
 
-  (output, updated) = workers.run(history, selected.due.values(), worker_count)
-  held = (selected.held.values() + output.held).sorted_by(each => (each.date, each.id[..]))
-  opened.save_run(updated, held, output.files)
-
-  var report = describe_files(output.files, opened.latest_run())
-  if selected.repeats > 0 {
-    report.add("skipped: {selected.repeats} already sent or listed twice\n")
+  var report = describe_files(made.files, opened.latest_run())
+  if made.repeats > 0 {
+    report.add("skipped: {made.repeats} already sent or listed twice\n")
   }
 
-  if not held.is_empty() { report.add("held: {held.size} in {opened.held_path()}\n") }
+  if not made.held.is_empty() {
+    report.add("held: {made.held.size} in {opened.held_path()}\n")
+  }
+
   report
+}
+
+fn read_due(files: [cli.File]) -> List<Collection> {
+  claim if succeeds { tables.read_collections.calls.size == files.size }
+  claim if succeeds {
+    every tables.read_collections(_) returned rows {
+      every row in rows { result.has(row) }
+    }
+  }
+
+  files.flat_map(file => book.read_table(file.path(), tables.read_collections))
 }
 
 // Names the latest run even if it isn't this one, as the report of a stopped run was never seen.

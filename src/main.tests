@@ -136,6 +136,19 @@ test "held collections go out once their firsts are answered" with scenarios {
   })
 }
 
+test "a held collection stays held through builds that don't list it" with scenarios {
+  held = List
+    .filled_by(31, at => at + 1)
+    .map(day => "bo-{100 + day},bo,gym,2027-01-{day.zero_pad(2)},core,{day}\n")
+    .join("")
+  with_book(() => {
+    write_file("book/held.csv", "{due_header}{held}")
+    write_file("one.csv", "{due_header}ann-2,ann,gym,2027-01-11,core,5\n")
+    expect run_command("build book one.csv").stdout.ends_with("held: 31 in book/held.csv\n")
+    expect read_file("book/held.csv") == "{due_header}{held}"
+  })
+}
+
 // Builds one new collection, and expects its file in the given run's folder.
 fn expect_next_run(run: Str) {
   write_file("one.csv", "{due_header}for-{run},ann,gym,2027-01-11,core,5\n")

@@ -25,6 +25,10 @@ pub fn read_collections(text: Str) -> List<Collection> {
 }
 
 pub fn read_held(text: Str) -> Map<Id, Collection> {
+  claim if succeeds {
+    every id, collection in result { collection.id == id }
+  }
+
   var held = Map<Id, Collection>()
   each_row<Collection>(text, (collection, line) => {
     if held.has(collection.id) { fail at_line(line, Conflict.repeated_id.message) }

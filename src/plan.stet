@@ -1,0 +1,83 @@
+// Works out all that one build has to save, so that no due collection is lost or sent twice.
+import ./collection { Collection, Id }
+import ./history { History }
+import ./intake
+import ./workers { BuiltFile, WorkerCount, times_filed }
+
+pub data Plan {
+  history: History,        // With the files' collections added as pending.
+  held: List<Collection>,  // All that waits, from this run or an earlier one.
+  files: List<BuiltFile>,
+  repeats: Int,  // How many rows were left out, as they were sent before or listed twice.
+}
+
+pub fn make(
+  take history: History,
+  earlier_held: Map<Id, Collection>,
+  listed: [Collection],
+  worker_count: WorkerCount,
+) -> Plan {
+  proved require every id, collection in earlier_held { collection.id == id }
+
+  // Whatever is listed was sent before, or else is in one file or is held, and not both.
+  claim if succeeds {
+    every collection in listed {
+      if history.records.get(collection.id) is some(sent) {
+        sent.collection == collection
+      } else {
+        times_filed(result.files, collection) + result.held.count_of(collection) == 1
+      }
+    }
+  }
+
+  // What an earlier run held stays held until it's listed again.
+  claim if succeeds {
+    every id, collection in earlier_held {
+      result.held.has(collection) or any row in listed { row.id == id }
+    }
+  }
+
+  // Nobody is charged for what wasn't listed, or twice under one id.
+  claim if succeeds {
+    every collection: Collection {
+      if times_filed(result.files, collection) > 0 {
+        listed.has(collection)
+          and not history.records.has(collection.id)
+          and every row in listed { row.id != collection.id or row == collection }
+      }
+    }
+  }
+
+  // The history and the files are the workers' own.
+  claim if succeeds {
+    last workers.run(given, _, _) returned made
+      and identical(given, history)
+      and identical(made.0.files, result.files)
+      and identical(made.1, result.history)
+  }
+
+  selected = intake.select(history, earlier_held, listed)
+  prove every collection in listed {
+    history.records.has(collection.id) or selected.due.values().count_of(collection) == 1
+  } by {
+    counted_once(selected.due, collection)
+  }
+
+  (output, updated) = workers.run(history, selected.due.values(), worker_count)
+  spec still_held = selected.held.values()
+  spec newly_held = output.held
+  held = (selected.held.values() + output.held).sorted_by(each => (each.date, each.id[..]))
+  prove every collection in listed {
+    held.count_of(collection) == newly_held.count_of(collection)
+  } by {
+    prove still_held.count_of(collection) == 0
+    permutation_count_of(held, still_held + newly_held, collection)
+  }
+
+  Plan { history: updated, held, files: output.files, repeats: selected.repeats }
+}
+
+proof fn counted_once(by_id: Map<Id, Collection>, collection: Collection) {
+  require every id, each in by_id { each.id == id }
+  claim by_id.values().count_of(collection) == Int(by_id.get(collection.id) == collection)
+}
