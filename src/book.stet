@@ -68,6 +68,18 @@ pub fn Book.read_held(self) -> Map<Id, Collection> {
 pub fn Book.latest_run(self) -> Path? { @run_folder(try @latest_run_number()) }
 
 pub fn Book.save_run(self, history: History, held: [Collection], files: [BuiltFile]) {
+  // A run is only committed once all of it has been written, and then synced.
+  claim before io.sync_tree(_) {
+    (any io.save(_, contents, _) returned _ { contents == tables.write_history(history).bytes })
+      and (any io.save(_, contents, _) returned _ {
+        contents == tables.write_collections(held).bytes
+      })
+      and every file in files { io.File.add(_, file.contents) returned _ }
+  }
+
+  claim before io.rename(_, _) { io.sync_tree returned _ }
+  claim if succeeds { Book.finish_run returned _ }
+
   draft: Path = "{@folder}/.draft"
   io.make_folders(draft)
   io.save("{draft}/history.csv", tables.write_history(history), durable: false)
