@@ -30,3 +30,12 @@ test name_for {
   "a", "b%5Fc"     => "2027-01-11_a_b%255Fc.json"
   "core", "../etc" => "2027-01-11_core_..%2Fetc.json"
 }
+
+test "a file's name gives back its scheme and creditor, so no two files share one" (
+  scheme: Id,
+  creditor: Id,
+) {
+  parts = name_for(scheme, creditor).trim_suffix(".json").split('_').list()
+  expect parts.size == 3 and not parts.any(part => part.contains("/"))
+  expect parts[1].percent_decode() == scheme and parts[2].percent_decode() == creditor
+}

@@ -14,6 +14,19 @@ test "collections read back as they were written" {
   expect read_collections(write_collections(collections)) == collections
 }
 
+test "any collections read back as they were written" (collections: List<Collection>) {
+  expect read_collections(write_collections(collections)) == collections
+}
+
+test "any history reads back as it was written" (records: List<Record>) {
+  var history = History.new()
+  for record in records {
+    history.add(record) catch _ {}  // A history leaves out a repeated id or a second first.
+  }
+
+  expect read_history(write_history(history)).records == history.records
+}
+
 fn problem_in(mandate: Str = "m", date: Str = "2027-01-11", amount: Str = "100") -> Text {
   _ = read_collections("{due_header}\na,{mandate},acme,{date},core,{amount}\n") catch bad {
     return bad.message
