@@ -42,5 +42,6 @@
   is refused if its id is unknown, or if it makes a collection both rejected and not.
 - A run's number is one more than the highest in runs/, of the names that are just digits. A build
   with no files takes no number.
-- A file is named DATE_SCHEME_CREDITOR.json, with `_` and unusual characters percent-encoded.
+- A file is named DATE_SCHEME_CREDITOR.json, with `_` and unusual characters percent-encoded. A name
+  of more than 255 bytes is cut short, and ends with `+` and a hash of the whole.
 - A command waits while another is using the book.

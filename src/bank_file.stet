@@ -1,7 +1,10 @@
 // The file that the bank gets for one creditor, collection date and scheme.
+import fnv
 import json { Json }
 import time
 import ./collection { Cents, Collection, Id, Record, Sequence }
+
+const max_name_bytes = 255  // The limit of the usual file systems.
 
 pub data Entry { id: Id, mandate: Id, sequence: Sequence, amount_cents: Cents }
 
@@ -68,7 +71,13 @@ pub fn BankFile.contents(self) -> Text {
   json.encode(self)
 }
 
-pub fn BankFile.name(self) -> Text { "{@date}_{name_part(@scheme)}_{name_part(@creditor)}.json" }
+// A name that no disk would take is cut short, and ends with a hash of the whole.
+pub fn BankFile.name(self) -> Text {
+  name = "{@date}_{name_part(@scheme)}_{name_part(@creditor)}.json"
+  if name.size <= max_name_bytes { return name }
+  ending = "+{fnv.hash_64(name).hex(16)}.json"
+  "{name.first_bytes(max_name_bytes - ending.size)}{ending}"
+}
 
 // The separator is escaped too, so that two files never get the same name.
 fn name_part(id: Id) -> Text { id.percent_encode().replace("_", "%5F") }

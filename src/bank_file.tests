@@ -31,11 +31,25 @@ test name_for {
   "core", "../etc" => "2027-01-11_core_..%2Fetc.json"
 }
 
-test "a file's name gives back its scheme and creditor, so no two files share one" (
+test "a file's name gives back its scheme and creditor, unless it was cut short" (
   scheme: Id,
   creditor: Id,
 ) {
-  parts = name_for(scheme, creditor).trim_suffix(".json").split('_').list()
-  expect parts.size == 3 and not parts.any(part => part.contains("/"))
-  expect parts[1].percent_decode() == scheme and parts[2].percent_decode() == creditor
+  name = name_for(scheme, creditor)
+  expect name.size <= 255 and not name.contains("/")
+  if name.contains("+") {
+    expect name.size == 255 and 3 * (scheme.size + creditor.size) > 255 - "2027-01-11__.json".size
+  } else {
+    parts = name.trim_suffix(".json").split('_').list()
+    expect parts.size == 3
+    expect parts[1].percent_decode() == scheme and parts[2].percent_decode() == creditor
+  }
+}
+
+test "only a name that's too long for a disk is cut short" {
+  fits = "c".repeat(234)
+  expect name_for("core", fits) == "2027-01-11_core_{fits}.json"
+  (a, b) = (name_for("core", "{fits}a"), name_for("core", "{fits}b"))
+  expect a.size == 255 and b.size == 255 and a != b
+  expect a.starts_with("2027-01-11_core_ccc") and a.ends_with(".json")
 }

@@ -269,12 +269,14 @@ fn claim_sequence(collection: Collection) -> Sequence? {
 fn finish(file: BankFile) -> BuiltFile {
   claim result.source == file and result.name == file.name()
 
+  contents = file.contents()
+  prove json.spells(contents, file)
   BuiltFile {
     name: file.name(),
     count: file.count,
     firsts: file.entries.count(entry => entry.sequence is :first),
     control_total_cents: file.control_total_cents,
-    contents: file.contents(),
+    contents,
     source: proof_only(file),
   }
 }

@@ -52,3 +52,11 @@ sum_amounts() { awk -F, 'NR > 1 { sum += $6 } END { printf "%.0f", sum }' "$1"; 
 filed=$(cat book/runs/*/*.json | tr ',' '\n' \
   | awk -F: '$1 == "\"control_total_cents\"" { sum += $2 } END { printf "%.0f", sum }')
 expect_equal cents $((filed + $(sum_amounts book/held.csv))) "$(sum_amounts due.csv)"
+
+# A creditor gets its file even if its percent-encoded name is too long for the disk.
+cat > long.csv <<END
+id,mandate,creditor,date,scheme,amount_cents
+long-1,long,Общество с ограниченной ответственностью Ромашка,2027-01-11,core,5
+END
+"$PROGRAM" build book long.csv > report
+expect_equal "a long name" "$(entries 0003)" "long-1 long first"
