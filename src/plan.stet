@@ -14,7 +14,7 @@ pub data Plan {
 pub fn make(
   take history: History,
   earlier_held: Map<Id, Collection>,
-  listed: [Collection],
+  take listed: List<Collection>,
   worker_count: WorkerCount,
 ) -> Plan {
   proved require every id, collection in earlier_held { collection.id == id }
@@ -63,11 +63,13 @@ pub fn make(
     counted_once(selected.due, collection)
   }
 
+  spec rows = listed
+  _ = take listed  // This is freed before the workers start, when the most memory is in use.
   (output, updated) = workers.run(history, selected.due.values(), worker_count)
   spec still_held = selected.held.values()
   spec newly_held = output.held
   held = (selected.held.values() + output.held).sorted_by(each => (each.date, each.id[..]))
-  prove every collection in listed {
+  prove every collection in rows {
     held.count_of(collection) == newly_held.count_of(collection)
   } by {
     prove still_held.count_of(collection) == 0
