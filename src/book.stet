@@ -105,6 +105,10 @@ fn Book.finish_run(self) {
     }
   }
 
+  // Each step is on the disk before the next one relies on it.
+  claim before io.copy_file(_, _, _) { io.sync(@folder) returned _ and not io.rename called }
+  claim before io.remove_tree(_, _) { io.sync(@runs_path()) returned _ }
+
   committed: Path = "{@folder}/.committed"
   io.sync(@folder)  // The command that committed the run may have been stopped before its sync.
   for name in ["history.csv", "held.csv"] {

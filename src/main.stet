@@ -61,6 +61,8 @@ fn build(folder: Path, due_files: [cli.File], worker_count: WorkerCount) -> Text
   claim if succeeds { book.Book.save_run returned _ }
 
   // The lock comes first, since one of the due files may be the book's own held.csv.
+  claim before read_due(_) { book.open returned _ }
+
   opened = book.open(folder)
   history = opened.read_history()
   listed = read_due(due_files)

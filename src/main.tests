@@ -211,6 +211,20 @@ test "a build that's refused changes nothing" with scenarios {
   })
 }
 
+test "two files that a disk can't tell apart are never saved as one" with scenarios {
+  with_book(() => {
+    main_host().edit_disk((edit disk) => disk.ignores_case = true)
+    write_file(
+      "twins.csv",
+      "{due_header}a,ann,gym,2027-01-11,core,5\nb,ann,Gym,2027-01-11,core,7\n",
+    )
+    expect run_command("build book twins.csv").exit_code == 2
+    expect run_command("status book").exit_code == 0
+    expect read_file("book/history.csv") == history
+    expect not all_files().any((path, _) => path.ends_with(".json"))
+  })
+}
+
 test "a lost report exits with 3, and the work is done" with scenarios {
   (command, saved_row) = each(
     ("build book due.csv", "cy-1,cy,gym,2027-01-11,core,1999,first,pending"),
@@ -242,4 +256,12 @@ test "two commands at once act as if one ran after the other" (
 ) with scenarios {
   set_time_limit(120s)
   with_book(() => check_concurrent(first.arguments, second.arguments))
+}
+
+test "a build of held.csv reads it as another build left it" with scenarios {
+  set_time_limit(120s)
+  with_book(() => {
+    write_file("book/held.csv", "{due_header}bo-9,bo,gym,2027-01-05,core,5\n")
+    check_concurrent("build book book/held.csv", "build book due.csv")
+  })
 }

@@ -53,6 +53,13 @@ filed=$(cat book/runs/*/*.json | tr ',' '\n' \
   | awk -F: '$1 == "\"control_total_cents\"" { sum += $2 } END { printf "%.0f", sum }')
 expect_equal cents $((filed + $(sum_amounts book/held.csv))) "$(sum_amounts due.csv)"
 
+# The files and the history have the same collections, with the same marks and amounts.
+cat book/runs/*/*.json | tr '{' '\n' | tr -d '}],:' \
+  | awk -F'"' '$2 == "id" { print $4, $8, $12, $15 }' | sort > filed
+awk -F, 'NR > 1 { print $1, $2, $7, $6 }' book/history.csv | sort > recorded
+expect_equal "rows that differ from the history" "$(comm -3 filed recorded | count)" 0
+expect_equal "rows in the history" "$(count < recorded)" $((3 * mandates))
+
 # A creditor gets its file even if its percent-encoded name is too long for the disk.
 cat > long.csv <<END
 id,mandate,creditor,date,scheme,amount_cents
