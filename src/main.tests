@@ -261,7 +261,8 @@ test "two commands at once act as if one ran after the other" (
 test "a build of held.csv reads it as another build left it" with scenarios {
   set_time_limit(120s)
   with_book(() => {
-    write_file("book/held.csv", "{due_header}bo-9,bo,gym,2027-01-05,core,5\n")
-    check_concurrent("build book book/held.csv", "build book due.csv")
+    write_file("book/held.csv", "{due_header}ann-9,ann,gym,2027-01-05,core,5\n")
+    write_file("moved.csv", "{due_header}ann-9,ann,gym,2027-01-20,core,5\n")
+    check_concurrent("build book book/held.csv", "build book moved.csv")
   })
 }
