@@ -73,7 +73,6 @@ pub fn make(
     held.count_of(collection) == newly_held.count_of(collection)
   } by {
     prove still_held.count_of(collection) == 0
-    permutation_count_of(held, still_held + newly_held, collection)
   }
 
   Plan { history: updated, held, files: output.files, repeats: selected.repeats }

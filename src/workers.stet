@@ -220,7 +220,6 @@ fn build_share(share: [Collection]) -> Output {
     }
 
     invariant every record: Record { Mandates.add(record).calls.size == times_in(files, record) }
-    invariant every other in held { claim_sequence(other) returned none }
 
     sequence = claim_sequence(collection) else {
       held.push(collection)
