@@ -23,6 +23,7 @@
 4. Nobody is charged twice: a collection goes into one file, once, even if a run is repeated.
 5. No due collection is lost: it's in a file, or it's held where the operator can see it.
 6. The history and the files agree, even after a crash or a power cut.
+7. Nothing is removed from a folder that isn't a book, which is one with no history.csv.
 
 ## Other rules
 - Of several collections that could be a mandate's first, one with the earliest date gets it. If
@@ -44,4 +45,5 @@
   with no files takes no number.
 - A file is named DATE_SCHEME_CREDITOR.json, with `_` and unusual characters percent-encoded. A name
   of more than 255 bytes is cut short, and ends with `+` and a hash of the whole.
+- In a book, the names .draft and .committed are the program's own, and it removes them.
 - A command waits while another is using the book.

@@ -57,20 +57,50 @@ Each command reads the whole history into memory. Building a million collections
 and 1.1 GB, and most of that time goes to the CSV files, which more workers don't speed up.
 
 ## What's proved
-- The history never has two pending firsts on a mandate, and it decides by the table above.
-- A result changes only its own collection's status. A returned or rejected collection never counts
-  as settled again.
+The proofs begin with the rows that were read from the CSV files, and end at the calls that write
+the book.
+
+**The history**
+- It never has two pending firsts on a mandate, and it decides by the table above.
+- It never forgets a collection, or changes its details or its mark. A result changes only its own
+  collection's status. A returned or rejected collection never counts as settled again.
+
+**A build**
+- Each collection in the due files was sent before with the same details, or else is in exactly one
+  file or is held, and not both. A file has it with its own mandate, creditor, date, scheme and
+  amount. Nothing goes into a file that wasn't listed, or whose id is in the history.
+- A held collection stays held until it's listed again, and then only its date can differ. An id is
+  refused only if it belongs to another collection.
+- Each entry has the mark that the workers' shared history gave it, and a collection is held only if
+  that gave it none. The workers add just the files' entries to that history, once each, with the
+  same marks and amounts, and it's read back after they've all finished. A proof can't look inside
+  shared state, so it's only tested that this starts as the book's history and keeps what's added.
 - A file's count is its number of entries, its control total is their sum, and its JSON reads back
   with the same values.
-- When due collections are accepted, just those whose ids aren't in the history are picked for
-  sending, and the rest were sent before with the same details.
+- A run is committed only after that history, the held list and every file have been written and a
+  sync has succeeded. Which paths they go to is only tested.
+- A run's number is one more than the highest in runs/.
+
+**The commands**
+- `build`, `results` and `status` remove and change nothing until they've found the folder's
+  history.csv.
+- The exit code is 3 exactly when the work was done and its report couldn't be written. After 1 the
+  command has saved nothing, though it may have cleared up after one that was stopped.
 
 ## What's only tested
-- That the workers put each picked collection in the right file with the history's mark, or else
-  hold it, and that exactly one of them gets a mandate's first. This is tried in simulated races,
-  against a plain model, and on real cores.
+- That exactly one of the workers gets a mandate's first, that its earliest collection does, and
+  that the saved history agrees with the files. This is tried in simulated races, against a plain
+  model, and on real cores.
+- That a creditor gets one file for each date and scheme, and how it's named.
 - That the history, the held list and the files are saved together or not at all, through kills,
-  power cuts and disk failures, and that commands on one book take turns.
-- Which inputs are refused, reading and writing CSV, the reports and the exit codes.
+  power cuts and disk failures, that earlier runs are left alone, and that commands on one book take
+  turns.
+- That `results` takes in and saves all of a file's results or none, and what `status` lists.
+- Reading and writing CSV, which rows are refused, the reports, and whether a failure exits with 1
+  or 2.
 
-The ids, dates and amounts in every input are checked at run time, as it's read.
+## What's checked at run time
+- The ids, dates and amounts in every input, as it's read, and that history.csv has no repeated id
+  or second pending first.
+- That no worker adds either of those to the history. The build would panic, and save nothing.
+- That no two files of a run have one name on the disk. The build fails with 2, and commits nothing.
