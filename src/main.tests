@@ -1,7 +1,7 @@
 // These tests run the real main on a simulated machine.
 import server/scenarios {
-  CommandResult, check_all_or_nothing, check_concurrent, main_host, read_file, run_command,
-  start_command, write_file,
+  CommandResult, check_all_or_nothing, check_concurrent, main_host, read_file, remove_file,
+  run_command, start_command, write_file,
 }
 
 const history = """
@@ -242,6 +242,23 @@ test "a lost report exits with 3, and the work is done" with scenarios {
 test "whatever fails, a build's history, held list and files are all saved or none" with scenarios {
   set_time_limit(300s)
   with_book(() => check_all_or_nothing("build book due.csv", reads: ["status book"]))
+}
+
+// Fails after its commit, as runs/ can't be made, and then clears the way for the next command.
+fn fail_a_build() {
+  write_file("book/runs", "")
+  expect run_command("build book due.csv") == stopped(2, "book/runs: it isn't a folder")
+  remove_file("book/runs")
+}
+
+test "a held collection that's dropped after a failed build isn't charged" with scenarios {
+  with_book(() => {
+    fail_a_build()
+    write_file("book/held.csv", due_header)
+    expect run_command("results book results.csv").exit_code == 0
+    expect run_command("build book book/held.csv").stdout
+      == "no new files, and the latest are in book/runs/0001\n"
+  })
 }
 
 table Concurrent | arguments: Str {
