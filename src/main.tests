@@ -1,7 +1,8 @@
 // These tests run the real main on a simulated machine.
+import sim
 import server/scenarios {
   CommandResult, check_all_or_nothing, check_concurrent, main_host, read_file, remove_file,
-  run_command, start_command, write_file,
+  run_command, set_disk_fault, start_command, write_file,
 }
 
 const history = """
@@ -258,6 +259,85 @@ test "a held collection that's dropped after a failed build isn't charged" with 
     expect run_command("results book results.csv").exit_code == 0
     expect run_command("build book book/held.csv").stdout
       == "no new files, and the latest are in book/runs/0001\n"
+  })
+}
+
+const more_than_any_command_makes = 150  // In file operations.
+
+// Runs the command, and calls `interrupt` with its process just before the given file operation.
+fn run_interrupted(command: Str, operation: Int, interrupt: concurrent fn(Int)) {
+  (_, outcome) = sim.pause_at_file_operation(
+    operation,
+    1m,
+    () => run_command(command),
+    caller => interrupt(caller),
+  )
+  if operation == more_than_any_command_makes { expect outcome is none }
+}
+
+fn kill_build_at(operation: Int) {
+  run_interrupted("build book due.csv", operation, caller => sim.kill(caller))
+}
+
+table HandEdit  | file_name: Str {
+  add_past      | "history.csv"
+  add_held      | "held.csv"
+  drop_all_held | "held.csv"
+}
+
+fn HandEdit.make(self) {
+  path = "book/{@file_name}"
+  had = read_file(path) else panic("the book has lost a file")
+  write_file(path, match self {
+    :add_past => "{had}di-1,di,gym,2026-01-05,core,5,first,settled\n"
+    :add_held => "{had}di-1,di,gym,2027-01-05,core,5\n"
+    :drop_all_held => due_header
+  })
+}
+
+test "wherever a build is killed, no command undoes what's then edited by hand" with scenarios {
+  set_time_limit(120s)
+  (operation, hand_edit) = (each(1..=more_than_any_command_makes), each(HandEdit.all))
+  (path, unfinished) = ("book/{hand_edit.file_name}", "book/.committed/{hand_edit.file_name}")
+  with_book(() => {
+    write_file("book/held.csv", due_header)
+    kill_build_at(operation)
+    unedited = read_file(path)
+    hand_edit.make()
+    edited = read_file(path)
+    if edited == unedited { return }
+
+    next = run_command("status book")
+    expect read_file(path) == edited
+    if next.exit_code == 0 { return }
+
+    // It may stop if the edit was to the old file, but then its advice has to work.
+    expect next == stopped(
+      2,
+      "{path} was edited before a build could replace it. "
+        + "Move {unfinished} over it, and make the edit again",
+    )
+    write_file(path, read_file(unfinished) else panic("the advice names a file that's missing"))
+    remove_file(unfinished)
+    expect run_command("build book due.csv").stdout
+      .starts_with("no new files, and the latest are in book/runs/0001\n")
+    expect (read_file("book/history.csv") else "").contains("cy-1")
+    expect (read_file("book/held.csv") else "").contains("cy-2")
+  })
+}
+
+test "an edit by hand isn't undone by a command that read the book before it" with scenarios {
+  (command, input) =
+    each(("build book due.csv", "due.csv"), ("results book results.csv", "results.csv"))
+  with_book(() => {
+    set_disk_fault(:stalled(input))
+    process = start_command(command)
+    expect process.wait_for_exit(1s) is none
+    HandEdit.add_past.make()
+    edited = read_file("book/history.csv")
+    set_disk_fault(:ok)
+    expect process.wait_for_exit(10s) == 2
+    expect read_file("book/history.csv") == edited
   })
 }
 
