@@ -1,4 +1,5 @@
 // These tests run the real main on a simulated machine.
+import file_details
 import sim
 import server/scenarios {
   CommandResult, check_all_or_nothing, check_concurrent, main_host, read_file, remove_file,
@@ -338,6 +339,26 @@ test "an edit by hand isn't undone by a command that read the book before it" wi
     set_disk_fault(:ok)
     expect process.wait_for_exit(10s) == 2
     expect read_file("book/history.csv") == edited
+  })
+}
+
+fn mode_of(path: Str) -> Int? {
+  details = main_host()
+    .run_function(() => file_details.metadata(system.any_path(path), follow: false) catch e {
+      panic("{e}")
+    })
+
+  details?.mode
+}
+
+test "a private history is never copied to where others can read it" with scenarios {
+  with_book(() => {
+    main_host()
+      .run_function(() => file_details.chmod("book/history.csv", 0o600) catch e { panic("{e}") })
+    kill_build_at(each(1..=more_than_any_command_makes))
+    for path, contents in all_files() {
+      if contents.contains("ann-1") { expect mode_of(path) == 0o600 }
+    }
   })
 }
 
