@@ -46,4 +46,8 @@
 - A file is named DATE_SCHEME_CREDITOR.json, with `_` and unusual characters percent-encoded. A name
   of more than 255 bytes is cut short, and ends with `+` and a hash of the whole.
 - In a book, the names .draft and .committed are the program's own, and it removes them.
+- A command doesn't save over an edit that was made by hand since it read the book. If a build was
+  committed but hadn't yet replaced the edited file, every command stops with 2, and says how to go
+  on. Editors take no lock, so an edit in the very moment of a save can still be lost.
+- history.csv and held.csv keep their permissions, and so do their drafts.
 - A command waits while another is using the book.

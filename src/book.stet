@@ -6,6 +6,10 @@
 //
 // A run has to change all three or none. So it's written to .draft/, and committed by renaming that
 // to .committed/. Only then are its parts put in place, by the next command if this one is stopped.
+//
+// The operator may edit the two tables at any time. So beside each new one, NAME.replaces has the
+// fingerprint of the one that it was made from, and it replaces no other.
+import fnv
 import io
 import ./collection { Collection, Id }
 import ./history { History }
@@ -13,10 +17,19 @@ import ./tables { BadTable }
 import ./workers { BuiltFile }
 
 // No other command can use the book while this value lives.
-pub unique type Book { folder: Path, lock: io.Lock }
+pub unique type Book {
+  folder: Path,
+  lock: io.Lock,
+  as_opened: Map<Text, Text> = Map(),  // Each table's fingerprint before it was read, by its name.
+}
+
+const table_names: List<Text> = ["history.csv", "held.csv"]
 
 // A file that could be read, but whose contents can't be accepted.
 pub data BadFile { path: Path, message: Text }
+
+// A committed run can't be finished, since that would undo an edit to `path`.
+pub data EditInTheWay { path: Path, replacement: Path }
 
 // Fails if the folder has a history already.
 pub fn create(folder: Path) {
@@ -32,13 +45,14 @@ pub fn open(folder: Path) -> Book {
   claim if succeeds { has_found_history(folder) }
   claim never uses files except [files.read, io.lock, io.remove_tree, Book.finish_run]
 
-  opened = Book { folder, lock: io.lock("{folder}/") }
+  var opened = Book { folder, lock: io.lock("{folder}/") }
 
   history = history_path(folder)
   if not io.exists(history) { fail io.error(history, :missing) }
 
   if io.exists("{folder}/.draft") { io.remove_tree("{folder}/.draft") }
-  if io.exists("{folder}/.committed") { opened.finish_run() }
+  if io.exists(opened.committed_path()) { opened.finish_run() }
+  for name in table_names { opened.as_opened[name] = fingerprint("{folder}/{name}") }
   opened
 }
 
@@ -46,12 +60,25 @@ spec fn has_found_history(folder: Path) -> Bool {
   any io.exists(path) returned true { path == history_path(folder) }
 }
 
+fn fingerprint(path: Path) -> Text {
+  if not io.exists(path) { return "missing" }
+  var hash = fnv.hash_64("")
+  io.open(path).read_with(chunk => hash = fnv.hash_64(chunk, hash))
+  hash.hex(16)
+}
+
+fn Book.fingerprint_as_opened(self, name: Str) -> Text {
+  @as_opened.get(name) else panic("`open` takes each table's fingerprint")
+}
+
 fn history_path(folder: Path) -> Path { "{folder}/history.csv" }
 
 pub fn Book.read_history(self) -> History { read_table(history_path(@folder), tables.read_history) }
 
 pub fn Book.save_history(self, history: History) {
-  io.save(history_path(@folder), tables.write_history(history))
+  (path, contents) = (history_path(@folder), tables.write_history(history))
+  if fingerprint(path) != @fingerprint_as_opened("history.csv") { fail io.error(path, :changed) }
+  io.save(path, contents)
 }
 
 pub fn Book.held_path(self) -> Path { "{@folder}/held.csv" }
@@ -70,8 +97,8 @@ pub fn Book.latest_run(self) -> Path? { @run_folder(try @latest_run_number()) }
 pub fn Book.save_run(self, history: History, held: [Collection], files: [BuiltFile]) {
   // A run is only committed once all of it has been written, and then synced.
   claim before io.sync_tree(_) {
-    (any io.save(_, contents, _) returned _ { contents == tables.write_history(history).bytes })
-      and (any io.save(_, contents, _) returned _ {
+    (any io.stage(_, contents, _, _) returned _ { contents == tables.write_history(history).bytes })
+      and (any io.stage(_, contents, _, _) returned _ {
         contents == tables.write_collections(held).bytes
       })
       and every file in files { io.File.add(_, file.contents) returned _ }
@@ -82,8 +109,17 @@ pub fn Book.save_run(self, history: History, held: [Collection], files: [BuiltFi
 
   draft: Path = "{@folder}/.draft"
   io.make_folders(draft)
-  io.save("{draft}/history.csv", tables.write_history(history), durable: false)
-  io.save("{draft}/held.csv", tables.write_collections(held), durable: false)
+  io.stage(
+    history_path(@folder),
+    tables.write_history(history),
+    "{draft}/history.csv",
+    durable: false,
+  )
+  io.stage(@held_path(), tables.write_collections(held), "{draft}/held.csv", durable: false)
+  for name in table_names {
+    io.create_new("{draft}/{name}.replaces", replacing: none).add(@fingerprint_as_opened(name))
+  }
+
   if not files.is_empty() { io.make_folders("{draft}/files") }
   for file in files {
     // On a disk that ignores case, two creditors' files could have one name, and this then fails.
@@ -91,13 +127,49 @@ pub fn Book.save_run(self, history: History, held: [Collection], files: [BuiltFi
   }
 
   io.sync_tree(draft)
-  io.rename(draft, "{@folder}/.committed")
+  io.rename(draft, @committed_path())
   @finish_run()
 }
 
 // This can be stopped anywhere and called again. The files come last, so that nobody can send one
 // that the history doesn't have.
 fn Book.finish_run(self) {
+  // Each step is on the disk before the next one relies on it.
+  claim before Book.place_table(_, _) {
+    io.sync(@folder) returned _ and not Book.place_files called
+  }
+
+  claim before io.remove_tree(_, _) { io.sync(@runs_path()) returned _ }
+  claim never uses io.rename except [Book.place_table, Book.place_files]
+
+  io.sync(@folder)  // The command that committed the run may have been stopped before its sync.
+  for name in table_names { @place_table(name) }
+  io.make_folders(@runs_path())
+  @place_files()
+  io.sync(@runs_path())
+  io.remove_tree(@committed_path())
+}
+
+// The table is moved and not copied, so that it's never put in place again over a later edit.
+fn Book.place_table(self, name: Str) {
+  path: Path = "{@folder}/{name}"
+  replacement: Path = "{@committed_path()}/{name}"
+  if not io.exists(replacement) { return }
+
+  // A run that an earlier release committed has no fingerprints.
+  made_from: Path = "{@committed_path()}/{name}.replaces"
+  if io.exists(made_from) {
+    // A power cut during the rename can leave the new table under both names.
+    now = fingerprint(path)
+    if now != io.read_text(made_from) and now != fingerprint(replacement) {
+      fail EditInTheWay { path, replacement }
+    }
+  }
+
+  io.rename(replacement, path)
+}
+
+fn Book.place_files(self) {
   // The files' folder is numbered one more than the highest in runs/.
   claim before io.rename(_, to) {
     last io.list_names(runs) returned names and runs == @runs_path() and any number: Int {
@@ -105,25 +177,13 @@ fn Book.finish_run(self) {
     }
   }
 
-  // Each step is on the disk before the next one relies on it.
-  claim before io.copy_file(_, _, _) { io.sync(@folder) returned _ and not io.rename called }
-  claim before io.remove_tree(_, _) { io.sync(@runs_path()) returned _ }
-
-  committed: Path = "{@folder}/.committed"
-  io.sync(@folder)  // The command that committed the run may have been stopped before its sync.
-  for name in ["history.csv", "held.csv"] {
-    // A copy keeps the permissions that the operator gave the old file, and a rename wouldn't.
-    if io.exists("{committed}/{name}") { io.copy_file("{committed}/{name}", "{@folder}/{name}") }
+  files: Path = "{@committed_path()}/files"
+  if io.exists(files) {
+    io.rename(files, @run_folder((@latest_run_number() else 0) + 1))
   }
-
-  io.make_folders(@runs_path())
-  if io.exists("{committed}/files") {
-    io.rename("{committed}/files", @run_folder((@latest_run_number() else 0) + 1))
-  }
-
-  io.sync(@runs_path())
-  io.remove_tree(committed)
 }
+
+fn Book.committed_path(self) -> Path { "{@folder}/.committed" }
 
 fn Book.runs_path(self) -> Path { "{@folder}/runs" }
 

@@ -4,7 +4,7 @@ import cores
 import io
 import system
 import ./bank_file { TotalTooLarge }
-import ./book { BadFile }
+import ./book { BadFile, EditInTheWay }
 import ./collection { Collection }
 import ./intake { IdInUse }
 import ./plan
@@ -150,6 +150,11 @@ fn main() -> u8 {
       BadFile(bad) => report_error(1, "{bad.path}: {bad.message}")
       IdInUse(clash) => report_error(1, "collection {clash.id} {clash.owner.message}")
       TotalTooLarge(total) => report_error(1, "the total of {total.file_name} is too large")
+      EditInTheWay(edited) => report_error(
+        2,
+        "{edited.path} was edited before a build could replace it. "
+          + "Move {edited.replacement} over it, and make the edit again",
+      )
       io.Error(error) => report_error(2, "{error.unquoted()}")
     }
   }

@@ -263,7 +263,7 @@ test "a held collection that's dropped after a failed build isn't charged" with 
   })
 }
 
-const more_than_any_command_makes = 150  // In file operations.
+const most_file_operations = 225  // More than any command here makes.
 
 // Runs the command, and calls `interrupt` with its process just before the given file operation.
 fn run_interrupted(command: Str, operation: Int, interrupt: concurrent fn(Int)) {
@@ -273,7 +273,7 @@ fn run_interrupted(command: Str, operation: Int, interrupt: concurrent fn(Int)) 
     () => run_command(command),
     caller => interrupt(caller),
   )
-  if operation == more_than_any_command_makes { expect outcome is none }
+  if operation == most_file_operations { expect outcome is none }
 }
 
 fn kill_build_at(operation: Int) {
@@ -298,7 +298,7 @@ fn HandEdit.make(self) {
 
 test "wherever a build is killed, no command undoes what's then edited by hand" with scenarios {
   set_time_limit(120s)
-  (operation, hand_edit) = (each(1..=more_than_any_command_makes), each(HandEdit.all))
+  (operation, hand_edit) = (each(1..=most_file_operations), each(HandEdit.all))
   (path, unfinished) = ("book/{hand_edit.file_name}", "book/.committed/{hand_edit.file_name}")
   with_book(() => {
     write_file("book/held.csv", due_header)
@@ -355,7 +355,7 @@ test "a private history is never copied to where others can read it" with scenar
   with_book(() => {
     main_host()
       .run_function(() => file_details.chmod("book/history.csv", 0o600) catch e { panic("{e}") })
-    kill_build_at(each(1..=more_than_any_command_makes))
+    kill_build_at(each(1..=most_file_operations))
     for path, contents in all_files() {
       if contents.contains("ann-1") { expect mode_of(path) == 0o600 }
     }
