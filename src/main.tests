@@ -54,6 +54,17 @@ test "init starts an empty book, and never replaces a history" with scenarios {
   })
 }
 
+test "a book that has lost its history isn't started afresh, to charge everyone again"
+    with scenarios {
+  with_book(() => {
+    _ = run_command("build book due.csv")
+    remove_file("book/history.csv")
+    expect run_command("init book").exit_code == 2
+    expect run_command("build book due.csv")
+      == stopped(2, "book/history.csv: no such file or folder")
+  })
+}
+
 test "a folder without a history isn't taken for an empty book" with scenarios {
   with_book(() => {
     write_file("other/notes.txt", "")
