@@ -51,6 +51,8 @@ test "init starts an empty book, and never replaces a history" with scenarios {
     expect run_command("status fresh") == printed("mandate,next,pending\n")
     expect run_command("init book").exit_code == 2
     expect read_file("book/history.csv") == history
+    write_file("lived-in/notes.txt", "")
+    expect run_command("init lived-in") == printed("")
   })
 }
 
@@ -350,6 +352,22 @@ test "an edit by hand isn't undone by a command that read the book before it" wi
     set_disk_fault(:ok)
     expect process.wait_for_exit(10s) == 2
     expect read_file("book/history.csv") == edited
+  })
+}
+
+test "init never takes over a file that a build could have left" with scenarios {
+  set_time_limit(120s)
+  with_book(() => {
+    kill_build_at(each(1..=most_file_operations))
+    for path, contents in all_files() {
+      inside = path.strip_prefix("book/") else continue
+      other = "other-{inside.replace("/", "-")}"
+      write_file("{other}/{inside}", contents)
+      before = all_files()
+      expect run_command("init {other}")
+        == stopped(2, "{other}/{inside.cut('/').0}: it already exists")
+      expect all_files() == before
+    }
   })
 }
 
