@@ -45,6 +45,8 @@
   with no files takes no number.
 - A file is named DATE_SCHEME_CREDITOR.json, with `_` and unusual characters percent-encoded. A name
   of more than 255 bytes is cut short, and ends with `+` and a hash of the whole.
+- `init` refuses a folder that has history.csv, held.csv, runs, .draft or .committed. A history
+  that's lost has to be restored.
 - In a book, the names .draft and .committed are the program's own, and it removes them.
 - A command doesn't save over an edit that was made by hand since it read the book. If a build was
   committed but hadn't yet replaced the edited file, every command stops with 2, and says how to go

@@ -31,8 +31,13 @@ pub data BadFile { path: Path, message: Text }
 // A committed run can't be finished, since that would undo an edit to `path`.
 pub data EditInTheWay { path: Path, replacement: Path }
 
-// Fails if the folder has a history already.
+// Fails if the folder has any part of a book. An empty history beside old runs would have their
+// collections sent again.
 pub fn create(folder: Path) {
+  for name in table_names + ["runs", ".draft", ".committed"] {
+    if io.exists("{folder}/{name}") { fail io.error("{folder}/{name}", :exists) }
+  }
+
   io.make_folders(folder)
   io.save_new(history_path(folder), tables.write_history(History.new()))
 }
