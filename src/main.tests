@@ -276,6 +276,18 @@ test "a held collection that's dropped after a failed build isn't charged" with 
   })
 }
 
+test "the next day's build tells of the failed one that it finishes" with scenarios {
+  with_book(() => {
+    fail_a_build()
+    write_file("one.csv", "{due_header}di-1,di,gym,2027-01-12,core,5\n")
+    expect run_command("build book one.csv") == CommandResult {
+      stdout: "book/runs/0002/2027-01-12_core_gym.json: 1 first, 0 recurring, 5 cents\n"
+        + "held: 2 in book/held.csv\n",
+      stderr: "sequencer: finished an earlier build, whose files are in book/runs/0001\n",
+    }
+  })
+}
+
 const most_file_operations = 225  // More than any command here makes.
 
 // Runs the command, and calls `interrupt` with its process just before the given file operation.
