@@ -383,6 +383,23 @@ test "init never takes over a file that a build could have left" with scenarios 
   })
 }
 
+test "wherever a build is killed, a command that adds to runs/ names the folder" with scenarios {
+  set_time_limit(120s)
+  command =
+    each("status book", "results book results.csv", "build book one.csv", "build book typo.csv")
+  with_book(() => {
+    write_file("one.csv", "{due_header}di-1,di,gym,2027-01-12,core,5\n")
+    kill_build_at(each(1..=most_file_operations))
+    before = all_files()
+    next = run_command(command)
+    for path, _ in all_files() {
+      if path.starts_with("book/runs/") and not before.has(path) {
+        expect (next.stdout + next.stderr).contains(path.cut_last('/').0)
+      }
+    }
+  })
+}
+
 fn mode_of(path: Str) -> Int? {
   details = main_host()
     .run_function(() => file_details.metadata(system.any_path(path), follow: false) catch e {
