@@ -52,4 +52,6 @@
   committed but hadn't yet replaced the edited file, every command stops with 2, and says how to go
   on. Editors take no lock, so an edit in the very moment of a save can still be lost.
 - history.csv and held.csv keep their permissions, and so do their drafts.
+- Any command may finish a build that was stopped. If that adds a folder to runs/, it names the
+  folder on standard error.
 - A command waits while another is using the book.

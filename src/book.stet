@@ -56,7 +56,10 @@ pub fn open(folder: Path) -> Book {
   if not io.exists(history) { fail io.error(history, :missing) }
 
   if io.exists("{folder}/.draft") { io.remove_tree("{folder}/.draft") }
-  if io.exists(opened.committed_path()) { opened.finish_run() }
+  if io.exists(opened.committed_path()) and opened.finish_run() is some(run) {
+    io.print_error("sequencer: finished an earlier build, whose files are in {run}")
+  }
+
   for name in table_names { opened.as_opened[name] = fingerprint("{folder}/{name}") }
   opened
 }
@@ -133,12 +136,12 @@ pub fn Book.save_run(self, history: History, held: [Collection], files: [BuiltFi
 
   io.sync_tree(draft)
   io.rename(draft, @committed_path())
-  @finish_run()
+  _ = @finish_run()
 }
 
 // This can be stopped anywhere and called again. The files come last, so that nobody can send one
-// that the history doesn't have.
-fn Book.finish_run(self) {
+// that the history doesn't have. Returns the folder that it added to runs/, if any.
+fn Book.finish_run(self) -> Path? {
   // Each step is on the disk before the next one relies on it.
   claim before Book.place_table(_, _) {
     io.sync(@folder) returned _ and not Book.place_files called
@@ -150,9 +153,10 @@ fn Book.finish_run(self) {
   io.sync(@folder)  // The command that committed the run may have been stopped before its sync.
   for name in table_names { @place_table(name) }
   io.make_folders(@runs_path())
-  @place_files()
+  run = @place_files()
   io.sync(@runs_path())
   io.remove_tree(@committed_path())
+  run
 }
 
 // The table is moved and not copied, so that it's never put in place again over a later edit.
@@ -174,7 +178,7 @@ fn Book.place_table(self, name: Str) {
   io.rename(replacement, path)
 }
 
-fn Book.place_files(self) {
+fn Book.place_files(self) -> Path? {
   // The files' folder is numbered one more than the highest in runs/.
   claim before io.rename(_, to) {
     last io.list_names(runs) returned names and runs == @runs_path() and any number: Int {
@@ -183,9 +187,10 @@ fn Book.place_files(self) {
   }
 
   files: Path = "{@committed_path()}/files"
-  if io.exists(files) {
-    io.rename(files, @run_folder((@latest_run_number() else 0) + 1))
-  }
+  if not io.exists(files) { return none }
+  run = @run_folder((@latest_run_number() else 0) + 1)
+  io.rename(files, run)
+  run
 }
 
 fn Book.committed_path(self) -> Path { "{@folder}/.committed" }
