@@ -199,6 +199,19 @@ test "a run's number is one more than the highest, whatever else is in runs/" wi
   })
 }
 
+test "a name in runs/ that leaves no next number is pointed out, and loses no run" with scenarios {
+  last = "book/runs/{Int.max_value()}"
+  with_book(() => {
+    write_file(last, "")
+    write_file("book/runs/9223372036854775808", "")  // This one is too large to be a run's number.
+    expect run_command("build book due.csv")
+      == stopped(2, "no run's number can follow {last}, so rename it")
+    remove_file(last)
+    expect run_command("build book due.csv").stdout
+      .starts_with("no new files, and the latest are in book/runs/0001\n")
+  })
+}
+
 test "a day with nothing due makes no run" with scenarios {
   with_book(() => {
     write_file("empty.csv", due_header)
