@@ -11,6 +11,8 @@ import ./plan
 import ./tables
 import ./workers { BuiltFile, WorkerCount }
 
+must only panic explicitly
+
 // Only these change any file.
 claim never uses files except [
   files.read,

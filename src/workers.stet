@@ -18,6 +18,7 @@ pub type BuiltFile {
 }
   claim json.spells(@contents, @source)
   claim @count == @source.count and @control_total_cents == @source.control_total_cents
+  claim 0 <= @firsts <= @count
 
 // `held` has the collections that went into no file, since their mandate's first is pending.
 pub data Output { files: List<BuiltFile> = [], held: List<Collection> = [] }
@@ -190,6 +191,9 @@ fn share_out(due: [Collection], workers: WorkerCount) -> List<List<Collection>> 
 
   var shares = List<List<Collection>>(), worker_of = Map<Id, Int>()
   for collection in due {
+    invariant shares.size == min(worker_of.size, workers)
+    invariant every _, worker in worker_of { 0 <= worker < shares.size }
+
     next_worker = worker_of.size % workers
     worker = copy worker_of.get_or_insert(collection.creditor, next_worker)
     if worker == shares.size { shares.push([]) }
