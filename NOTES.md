@@ -41,8 +41,8 @@
 - A held collection can be listed with another date. To change anything else, edit held.csv.
 - A result may be repeated, and a return stands even if its settlement is reported later. A result
   is refused if its id is unknown, or if it makes a collection both rejected and not.
-- A run's number is one more than the highest in runs/, of the names that are just digits. A build
-  with no files takes no number.
+- A run's number is one more than the highest in runs/, of the names that are just digits and fit in
+  a signed 64-bit number. A build with no files takes no number.
 - A file is named DATE_SCHEME_CREDITOR.json, with `_` and unusual characters percent-encoded. A name
   of more than 255 bytes is cut short, and ends with `+` and a hash of the whole.
 - `init` refuses a folder that has history.csv, held.csv, runs, .draft or .committed. A history

@@ -31,6 +31,8 @@ pub data BadFile { path: Path, message: Text }
 // A committed run can't be finished, since that would undo an edit to `path`.
 pub data EditInTheWay { path: Path, replacement: Path }
 
+pub data NoNextRun { after: Path }
+
 // Fails if the folder has any part of a book. An empty history beside old runs would have their
 // collections sent again.
 pub fn create(folder: Path) {
@@ -188,7 +190,8 @@ fn Book.place_files(self) -> Path? {
 
   files: Path = "{@committed_path()}/files"
   if not io.exists(files) { return none }
-  run = @run_folder((@latest_run_number() else 0) + 1)
+  latest = @latest_run_number() else 0
+  run = @run_folder(latest.checked_add(1) else fail NoNextRun { after: @run_folder(latest) })
   io.rename(files, run)
   run
 }
@@ -201,7 +204,7 @@ fn Book.run_folder(self, number: Int) -> Path { "{@runs_path()}/{number.zero_pad
 
 fn Book.latest_run_number(self) -> Int? { highest_number(io.list_names(@runs_path())) }
 
-// Leaves out the names that aren't just digits.
+// Leaves out the names that aren't just digits, or are too large for an Int.
 fn highest_number(names: [Text]) -> Int? {
   claim (result is none) == every name in names { name.parse_digits(10) is none }
   claim if result is some(highest) {

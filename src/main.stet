@@ -4,7 +4,7 @@ import cores
 import io
 import system
 import ./bank_file { TotalTooLarge }
-import ./book { BadFile, EditInTheWay }
+import ./book { BadFile, EditInTheWay, NoNextRun }
 import ./collection { Collection }
 import ./intake { IdInUse }
 import ./plan
@@ -157,6 +157,8 @@ fn main() -> u8 {
         "{edited.path} was edited before a build could replace it. "
           + "Move {edited.replacement} over it, and make the edit again",
       )
+      NoNextRun(none_left) =>
+        report_error(2, "no run's number can follow {none_left.after}, so rename it")
       io.Error(error) => report_error(2, "{error.unquoted()}")
     }
   }
