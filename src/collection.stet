@@ -55,6 +55,15 @@ claim every outcome: Outcome {
     and (status_after(:rejected, outcome) else :rejected) == :rejected
 }
 
+// Nothing counts as settled unless the bank said so, since that makes its mandate recurring.
+claim every status: Status, outcome: Outcome {
+  if status_after(status, outcome) == :settled { outcome is :settled }
+}
+
+// A pending collection takes the bank's answer, so no mandate is left waiting for one that came.
+claim status_after(:pending, :settled) == :settled
+  and status_after(:pending, :rejected) == :rejected
+
 // A return is never overlooked.
 claim every status: Status {
   status is :rejected or status_after(status, :returned) == :returned

@@ -91,6 +91,13 @@ fn read_due(files: [cli.File]) -> List<Collection> {
     }
   }
 
+  // Nothing is listed that no file had.
+  claim if succeeds {
+    every row in result {
+      any tables.read_collections(_) returned rows { rows.has(row) }
+    }
+  }
+
   files.flat_map(file => book.read_table(file.path(), tables.read_collections))
 }
 

@@ -95,6 +95,9 @@ fn build_files(due: [Collection], workers: WorkerCount) -> Output {
   claim if succeeds { result.was_recorded() }
   claim if succeeds { result.had_to_hold() }
 
+  // So every entry has the mark that the history gave it.
+  claim never uses Mandates.add except [claim_sequence]
+
   var output = Output {}
   by_date = due.sorted_by(collection => collection.date)
   dates = by_date.chunks_by(collection => collection.date)
