@@ -96,6 +96,14 @@ test "results change what's next, and can be given again" with scenarios {
   })
 }
 
+test "results and status don't need to read held.csv" with scenarios {
+  with_book(() => {
+    write_file("book/held.csv", due_header)
+    main_host().edit_disk((edit disk) => disk.denied = ["book/held.csv"])
+    expect run_command(each("results book results.csv", "status book")).exit_code == 0
+  })
+}
+
 test "one bad result keeps out the whole file" with scenarios {
   with_book(() => {
     write_file("bad.csv", "{bo_returned}ann-1,rejected\n")
