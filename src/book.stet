@@ -20,7 +20,7 @@ import ./workers { BuiltFile }
 pub unique type Book {
   folder: Path,
   lock: io.Lock,
-  as_opened: Map<Text, Text> = Map(),  // Each table's fingerprint before it was read, by its name.
+  as_read: Map<Text, Text> = Map(),  // The fingerprint of each table that was read, by its name.
 }
 
 const table_names: List<Text> = ["history.csv", "held.csv"]
@@ -52,7 +52,7 @@ pub fn open(folder: Path) -> Book {
   claim if succeeds { has_found_history(folder) }
   claim never uses files except [files.read, io.lock, io.remove_tree, Book.finish_run]
 
-  var opened = Book { folder, lock: io.lock("{folder}/") }
+  opened = Book { folder, lock: io.lock("{folder}/") }
 
   history = history_path(folder)
   if not io.exists(history) { fail io.error(history, :missing) }
@@ -62,7 +62,6 @@ pub fn open(folder: Path) -> Book {
     io.print_error("sequencer: finished an earlier build, whose files are in {run}")
   }
 
-  for name in table_names { opened.as_opened[name] = fingerprint("{folder}/{name}") }
   opened
 }
 
@@ -77,27 +76,31 @@ fn fingerprint(path: Path) -> Text {
   hash.hex(16)
 }
 
-fn Book.fingerprint_as_opened(self, name: Str) -> Text {
-  @as_opened.get(name) else panic("`open` takes each table's fingerprint")
+fn Book.fingerprint_as_read(self, name: Str) -> Text {
+  @as_read.get(name) else panic("a table is read before it's replaced")
 }
 
 fn history_path(folder: Path) -> Path { "{folder}/history.csv" }
 
-pub fn Book.read_history(self) -> History { read_table(history_path(@folder), tables.read_history) }
+pub fn Book.read_history(edit self) -> History {
+  @as_read["history.csv"] = fingerprint(history_path(@folder))
+  read_table(history_path(@folder), tables.read_history)
+}
 
 pub fn Book.save_history(self, history: History) {
   (path, contents) = (history_path(@folder), tables.write_history(history))
-  if fingerprint(path) != @fingerprint_as_opened("history.csv") { fail io.error(path, :changed) }
+  if fingerprint(path) != @fingerprint_as_read("history.csv") { fail io.error(path, :changed) }
   io.save(path, contents)
 }
 
 pub fn Book.held_path(self) -> Path { "{@folder}/held.csv" }
 
-pub fn Book.read_held(self) -> Map<Id, Collection> {
+pub fn Book.read_held(edit self) -> Map<Id, Collection> {
   claim if succeeds {
     every id, collection in result { collection.id == id }
   }
 
+  @as_read["held.csv"] = fingerprint(@held_path())
   if io.exists(@held_path()) { read_table(@held_path(), tables.read_held) } else { Map() }
 }
 
@@ -127,7 +130,7 @@ pub fn Book.save_run(self, history: History, held: [Collection], files: [BuiltFi
   )
   io.stage(@held_path(), tables.write_collections(held), "{draft}/held.csv", durable: false)
   for name in table_names {
-    io.create_new("{draft}/{name}.replaces", replacing: none).add(@fingerprint_as_opened(name))
+    io.create_new("{draft}/{name}.replaces", replacing: none).add(@fingerprint_as_read(name))
   }
 
   if not files.is_empty() { io.make_folders("{draft}/files") }

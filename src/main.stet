@@ -65,10 +65,11 @@ fn build(folder: Path, due_files: [cli.File], worker_count: WorkerCount) -> Text
   // The lock comes first, since one of the due files may be the book's own held.csv.
   claim before read_due(_) { book.open returned _ }
 
-  opened = book.open(folder)
+  var opened = book.open(folder)
   history = opened.read_history()
+  earlier_held = opened.read_held()
   listed = read_due(due_files)
-  made = plan.make(history, opened.read_held(), listed, worker_count)
+  made = plan.make(history, earlier_held, listed, worker_count)
   opened.save_run(made.history, made.held, made.files)
 
   var report = describe_files(made.files, opened.latest_run())
@@ -114,14 +115,17 @@ fn describe_files(files: [BuiltFile], latest_run: Path?) -> Text {
 }
 
 fn take_results(folder: Path, results: Path) -> Text {
-  opened = book.open(folder)
+  var opened = book.open(folder)
   var history = opened.read_history()
   counts = book.read_table(results, text => tables.apply_results(text, edit history))
   opened.save_history(history)
   "results: {counts.new} new, {counts.known} already known\n"
 }
 
-fn status(folder: Path) -> Text { tables.write_mandates(book.open(folder).read_history()) }
+fn status(folder: Path) -> Text {
+  var opened = book.open(folder)
+  tables.write_mandates(opened.read_history())
+}
 
 fn run(command: Command) -> Text {
   match command {
