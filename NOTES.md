@@ -13,16 +13,30 @@
    scheme in a run.
 4. **Which format does the bank read?** The spec names none, and has no account details. We write
    JSON.
+5. **Should a build check history.csv against runs/?** We trust the history, since the operator may
+   edit it. So if it's restored from an older backup, a due file that's given again is charged again.
+   Refusing to build while the history lacks an entry in runs/ would stop that, but would also stop
+   the operator from pruning the history alone.
+6. **Are `M1` and `m1` one mandate at the bank?** And an accented letter that's encoded in two ways?
+   We compare ids exactly, so each spelling gets its own first. We could refuse a second spelling.
+7. **Will a book be on a disk that ignores case?** There a build fails every time if its creditors
+   or schemes differ only in case, such as `gym` and `Gym` on one date, and they have to be built
+   separately. Escaping capitals would mend that, but change the names of today's files.
+8. **Should the program keep track of which runs were sent to the bank?** It doesn't. A build that's
+   killed just before its report leaves a folder in runs/ that no later report may name, so the
+   operator has to go by runs/ itself.
 
 ## Rules that must always hold
 1. No mandate ever has two pending firsts, however many workers or commands run at once.
 2. A collection is marked first exactly when no collection on its mandate has settled without being
-   returned. So a returned or rejected first makes the next attempt first again.
+   returned. So a returned or rejected first makes the next attempt first again, unless another
+   collection has settled (question 1).
 3. A file's control total is the sum of its amounts in cents, and its count is its number of
    entries.
 4. Nobody is charged twice: a collection goes into one file, once, even if a run is repeated.
 5. No due collection is lost: it's in a file, or it's held where the operator can see it.
-6. The history and the files agree, even after a crash or a power cut.
+6. The history and the files agree, even after a crash or a power cut. Edits by hand are trusted
+   (question 5).
 7. Nothing is removed from a folder that isn't a book, which is one with no history.csv.
 
 ## Other rules
@@ -46,7 +60,7 @@
 - A file is named DATE_SCHEME_CREDITOR.json, with `_` and unusual characters percent-encoded. A name
   of more than 255 bytes is cut short, and ends with `+` and a hash of the whole.
 - `init` refuses a folder that has history.csv, held.csv, runs, .draft or .committed. A history
-  that's lost has to be restored.
+  that's lost has to be restored, with all that's in runs/.
 - In a book, the names .draft and .committed are the program's own, and it removes them.
 - A command doesn't save over an edit that was made by hand since it read the book. If a build was
   committed but hadn't yet replaced the edited file, every command stops with 2, and says how to go

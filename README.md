@@ -51,7 +51,8 @@ outcome is `settled`, `returned` or `rejected`. The book is a folder:
 
 The exit code is 1 if an input was refused and nothing changed, 2 for a wrong command line or a file
 that can't be read or written, and 3 if the work was done but its report was lost. After a crash or
-a failed write, run the same command again. It finishes the work, and sends nothing twice.
+a failed write, run the same command again. It finishes the work, and sends nothing twice. Do that
+before you edit the book, or it may stop and ask you to make the edit again.
 
 Each command reads the whole history into memory. Building a million collections takes about 5 s
 and 1.1 GB, and most of that time goes to the CSV files, which more workers don't speed up.
@@ -63,7 +64,8 @@ the book.
 **The history**
 - It never has two pending firsts on a mandate, and it decides by the table above.
 - It never forgets a collection, or changes its details or its mark. A result changes only its own
-  collection's status. A returned or rejected collection never counts as settled again.
+  collection's status. A collection only becomes settled when the bank says so, and a returned or
+  rejected one never does.
 
 **A build**
 - Each collection in the due files was sent before with the same details, or else is in exactly one
@@ -79,7 +81,7 @@ the book.
   with the same values.
 - A run is committed only after that history, the held list and every file have been written and a
   sync has succeeded. Which paths they go to is only tested.
-- A run's number is one more than the highest in runs/.
+- A run's number is one more than the highest in runs/, of those that fit in a signed 64-bit number.
 
 **The commands**
 - `build`, `results` and `status` remove and change nothing until they've found the folder's
@@ -95,6 +97,9 @@ the book.
 - That the history, the held list and the files are saved together or not at all, through kills,
   power cuts and disk failures, that earlier runs are left alone, and that commands on one book take
   turns.
+- That an edit by hand isn't saved over, that the history's permissions are kept, that a command
+  names the run that it finishes for another, and that `init` takes over no part of a book.
+- That a build is refused for its total only if a file's total is too large.
 - That `results` takes in and saves all of a file's results or none, and what `status` lists.
 - Reading and writing CSV, which rows are refused, the reports, and whether a failure exits with 1
   or 2.
@@ -103,4 +108,5 @@ the book.
 - The ids, dates and amounts in every input, as it's read, and that history.csv has no repeated id
   or second pending first.
 - That no worker adds either of those to the history. The build would panic, and save nothing.
+- That a table wasn't edited between being read and being replaced. The command fails with 2.
 - That no two files of a run have one name on the disk. The build fails with 2, and commits nothing.
