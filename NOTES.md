@@ -14,9 +14,9 @@
 4. **Which format does the bank read?** The spec names none, and has no account details. We write
    JSON.
 5. **Should a build check history.csv against runs/?** We trust the history, since the operator may
-   edit it. So if it's restored from an older backup, a due file that's given again is charged again.
-   Refusing to build while the history lacks an entry in runs/ would stop that, but would also stop
-   the operator from pruning the history alone.
+   edit it. So if it's restored from an older backup, a due file that's repeated is charged twice.
+   Refusing to build while the history lacks an entry in runs/ would stop that, but then old rows
+   could only be pruned together with their runs.
 6. **Are `M1` and `m1` one mandate at the bank?** And an accented letter that's encoded in two ways?
    We compare ids exactly, so each spelling gets its own first. We could refuse a second spelling.
 7. **Will a book be on a disk that ignores case?** There a build fails every time if its creditors
