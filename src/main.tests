@@ -145,6 +145,19 @@ test "a build that's repeated sends nothing twice" with scenarios {
   })
 }
 
+test "an older history that's put back charges nobody again" with scenarios {
+  id = each("di-1", "di-2")  // The same collection, or a second first.
+  with_book(() => {
+    write_file("one.csv", "{due_header}di-1,di,gym,2027-01-11,core,2500\n")
+    expect run_command("build book one.csv").exit_code == 0
+    write_file("book/history.csv", history)
+    write_file("one.csv", "{due_header}{id},di,gym,2027-01-11,core,2500\n")
+    before = all_files()
+    expect run_command("build book one.csv").exit_code == 1
+    expect all_files() == before
+  })
+}
+
 test "held collections go out once their firsts are answered" with scenarios {
   with_book(() => {
     _ = run_command("build book due.csv")
