@@ -40,16 +40,19 @@ type Rounds = List<Round> where it.size <= 4
 data Listed { id: Text, debit: Debit }
 data Sent { listed: Listed, is_first: Bool, answers: List<Answer> = [] }
 
-// `run_files` has the contents of each file that a build has reported, by its path.
+// `run_files` has the contents of each file that a build has reported, by its path. `filed` has
+// those files' entries in order, and `backups` has history.csv as it was before each command.
 data Model {
   sent: List<Sent> = [],
   held: List<Listed> = [],
   run_count: Int = 0,
   run_files: Map<Text, List<u8>> = Map(),
+  filed: List<Filed> = [],
+  backups: List<Text> = [],
 }
 
 // What the files say of one collection.
-data Filed { id: Text, mandate: Text, sequence: Text, cents: Int, file: Text }
+data Filed { id: Text, mandate: Text, sequence: Text, cents: Int, file: Text, path: Text }
 
 const due_header = "id,mandate,creditor,date,scheme,amount_cents"
 
@@ -102,6 +105,7 @@ fn read_filed(report: Str, edit model: Model) -> List<Filed> {
         sequence: entry.at("sequence").text(),
         cents: entry.at("amount_cents").int(),
         file: "{doc.at("date").text()}_{doc.at("scheme").text()}_{doc.at("creditor").text()}.json",
+        path,
       })
     }
 
@@ -148,6 +152,7 @@ fn play_build(number: Int, round: Round, edit model: Model) {
 
   expect build.exit_code == 0
   filed = read_filed(build.stdout, edit model)
+  model.filed.extend(filed)
 
   var due = List<Listed>()
   for each in listed {
@@ -228,22 +233,30 @@ fn expect_book_agrees(model: Model) {
   expect run_command("status book") == CommandResult { stdout: status }
 }
 
-fn play(rounds: [Round]) {
+fn saved_history() -> Text {
+  read_file("book/history.csv") else panic("the book has lost its history")
+}
+
+fn play(rounds: [Round], afterwards: fn(Model)) {
   scenarios.run(main.main, autostart: false, () => {
     expect run_command("init book").exit_code == 0
     var model = Model {}
     for number, round in rounds {
+      model.backups.push(saved_history())
       play_build(number, round, edit model)
       expect_book_agrees(model)
+      model.backups.push(saved_history())
       play_results(round.answers, edit model.sent)
       expect_book_agrees(model)
     }
+
+    afterwards(model)
   })
 }
 
 test "the files agree with a plain model of the spec" (rounds: Rounds) with scenarios {
   set_time_limit(120s)
-  play(rounds)
+  play(rounds, _ => {})
 }
 
 fn pick<T: Copy + Owned>(edit rng: random.Rng, items: [T]) -> T { items[rng.below(items.size)] }
@@ -272,5 +285,89 @@ fn busy_round(edit rng: random.Rng) -> Round {
 test "a busy fortnight agrees with the model too" with scenarios {
   set_time_limit(120s)
   var rng = random.new(each(0..10))
-  play(List.filled_by(14, _ => busy_round(edit rng)))
+  play(List.filled_by(14, _ => busy_round(edit rng)), _ => {})
+}
+
+// The columns that a sent file has too, in history.csv's order.
+type Column = id | mandate | creditor | date | scheme | amount | sequence
+
+// How history.csv comes to forget. A number picks a backup or a row, counted back from the last.
+type Loss = backup(u8) | row(u8) | cell(u8, Column)
+
+fn misstated(row: Str, column: Column) -> Text {
+  var cells = row.split(',').map(cell => "{cell}")
+  was = copy cells[Int(column)]
+  cells[Int(column)] = match column {
+    :id | :mandate | :creditor | :scheme => was.upper_ascii()
+    :date => "2001-02-03"
+    :amount => "{was}0"
+    :sequence => if was == "first" { "recurring" } else { "first" }
+  }
+
+  // A second pending first would be refused for its own sake.
+  if column is :sequence { cells[7] = "settled" }
+  cells.join(",")
+}
+
+fn Loss.make(self, model: Model) {
+  was = saved_history()
+  rows = was.lines()[1..].map(row => "{row}")
+  write_file("book/history.csv", match self {
+    :backup(back) => counted_back(model.backups, back) else return
+    :row(back) => was.replace("{counted_back(rows, back) else return}\n", "")
+    :cell(back, column) => {
+      row = counted_back(rows, back) else return
+      was.replace(row, misstated(row, column))
+    }
+  })
+}
+
+fn Model.sent_as(self, entry: Filed) -> Sent {
+  @sent.first_where(each => each.listed.id == entry.id) else panic("all that's filed is sent")
+}
+
+// The entries that have no row in history.csv, whatever its status.
+fn Model.missing(self) -> List<Filed> {
+  rows = saved_history().lines().map(row => "{row.cut_last(',').0}")
+  @filed.filter(entry => not rows.has(@sent_as(entry).line().cut_last(',').0))
+}
+
+// Lists all that was ever sent, and expects none of it to go out again.
+fn expect_nothing_sent_again(model: Model) {
+  write_file(
+    "due.csv",
+    "{due_header}\n" + model.sent.map(each => "{each.listed.line()}\n").join(""),
+  )
+  before = main_host().edit_disk(disk => disk.files)
+  missing = model.missing()
+  build = run_command("build book due.csv")
+  first = missing.first() else {
+    expect build.exit_code == 0 and build.stdout.starts_with("no new files")
+    return
+  }
+
+  expect build.exit_code == 1 and build.stdout == ""
+  expect build.stderr.contains("{missing.size} sent")
+  expect build.stderr.contains("{first.id} in {first.path}")
+  expect main_host().edit_disk(disk => disk.files) == before
+}
+
+fn play_loss(loss: Loss, model: Model) {
+  loss.make(model)
+  expect_nothing_sent_again(model)
+}
+
+test "whatever the history forgets, nothing is sent again" (rounds: Rounds, loss: Loss)
+    with scenarios {
+  set_time_limit(120s)
+  play(rounds, model => play_loss(loss, model))
+}
+
+test "nor is it in a busy book, with each kind of loss" with scenarios {
+  set_time_limit(120s)
+  var rng = random.new(each(0..4))
+  back = u8(rng.below(256))
+  loss =
+    each([Loss.backup(back), Loss.row(back)] + Column.all.map(column => Loss.cell(back, column)))
+  play(List.filled_by(6, _ => busy_round(edit rng)), model => play_loss(loss, model))
 }
