@@ -13,10 +13,6 @@
    scheme in a run.
 4. **Which format does the bank read?** The spec names none, and has no account details. We write
    JSON.
-5. **Should a build check history.csv against runs/?** We trust the history, since the operator may
-   edit it. So if it's restored from an older backup, a due file that's repeated is charged twice.
-   Refusing to build while the history lacks an entry in runs/ would stop that, but then old rows
-   could only be pruned together with their runs.
 6. **Are `M1` and `m1` one mandate at the bank?** And an accented letter that's encoded in two ways?
    We compare ids exactly, so each spelling gets its own first. We could refuse a second spelling.
 7. **Will a book be on a disk that ignores case?** There a build fails every time if its creditors
@@ -35,9 +31,11 @@
    entries.
 4. Nobody is charged twice: a collection goes into one file, once, even if a run is repeated.
 5. No due collection is lost: it's in a file, or it's held where the operator can see it.
-6. The history and the files agree, even after a crash or a power cut. Edits by hand are trusted
-   (question 5).
+6. The history and the files agree, even after a crash or a power cut.
 7. Nothing is removed from a folder that isn't a book, which is one with no history.csv.
+8. No build succeeds while history.csv lacks or misstates an entry of a sent file, so nothing in
+   runs/ is ever filed again.
+9. A book that only this program has changed is never refused by that check, even after a crash.
 
 ## Other rules
 - Of several collections that could be a mandate's first, one with the earliest date gets it. If
@@ -57,6 +55,11 @@
   is refused if its id is unknown, or if it makes a collection both rejected and not.
 - A run's number is one more than the highest in runs/, of the names that are just digits and fit in
   a signed 64-bit number. A build with no files takes no number.
+- A folder in runs/ is numbered if its name is such a number, so `7` and `0007` both hold run 7.
+- A sent file is valid only if it has each documented field once, and no other, with ids, dates and
+  amounts that a due file could have. Its name isn't compared with its contents.
+- A link in place of a numbered folder or a sent file is followed. If it leads nowhere, or out of the
+  folder that it's in, it counts as one that can't be read.
 - A file is named DATE_SCHEME_CREDITOR.json, with `_` and unusual characters percent-encoded. A name
   of more than 255 bytes is cut short, and ends with `+` and a hash of the whole.
 - `init` refuses a folder that has history.csv, held.csv, runs, .draft or .committed. A history

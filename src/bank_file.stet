@@ -8,18 +8,19 @@ const max_name_bytes = 255  // The limit of the usual file systems.
 
 pub data Entry { id: Id, mandate: Id, sequence: Sequence, amount_cents: Cents }
 
+// No field has a default, so that a file that has lost its entries can't be read as an empty one.
 pub type BankFile {
   pub readonly creditor: Id,
   pub readonly date: time.Date,
   pub readonly scheme: Id,
-  pub readonly count: Int = 0,
-  pub readonly control_total_cents: Int = 0,
-  pub readonly entries: List<Entry> = [],
+  pub readonly count: Int,
+  pub readonly control_total_cents: Int,
+  pub readonly entries: List<Entry>,
 }
   claim @count == @entries.size
   claim @control_total_cents == @entries.sum(entry => entry.amount_cents)
 
-pub BankFile is Json
+pub BankFile is Json { is_saved = true }
 
 // What the history should have for an entry of this file, until the bank answers.
 pub spec fn BankFile.record_of(self, entry: Entry) -> Record {
@@ -45,7 +46,7 @@ pub fn BankFile.new(creditor: Id, date: time.Date, scheme: Id) -> BankFile {
   claim result.entries.is_empty()
   claim result.creditor == creditor and result.date == date and result.scheme == scheme
 
-  BankFile { creditor, date, scheme }
+  BankFile { creditor, date, scheme, count: 0, control_total_cents: 0, entries: [] }
 }
 
 pub fn BankFile.add(edit self, take entry: Entry) {

@@ -11,7 +11,11 @@
 // fingerprint of the one that it was made from, and it replaces no other.
 import fnv
 import io
-import ./collection { Collection, Id }
+import json
+import system
+import ./audit
+import ./bank_file { BankFile }
+import ./collection { Collection, Id, Record }
 import ./history { History }
 import ./tables { BadTable }
 import ./workers { BuiltFile }
@@ -32,6 +36,9 @@ pub data BadFile { path: Path, message: Text }
 pub data EditInTheWay { path: Path, replacement: Path }
 
 pub data NoNextRun { after: Path }
+
+// An entry of a sent file that the history lacks or misstates, as the row that it should have.
+pub data Missing { row: Record, file: Path }
 
 // Fails if the folder has any part of a book. An empty history beside old runs would have their
 // collections sent again.
@@ -102,6 +109,44 @@ pub fn Book.read_held(edit self) -> Map<Id, Collection> {
 
   @as_read["held.csv"] = fingerprint(@held_path())
   if io.exists(@held_path()) { read_table(@held_path(), tables.read_held) } else { Map() }
+}
+
+// Goes by run number, then file name, then the order in the file.
+pub fn Book.find_missing(self, history: History) -> List<Missing> {
+  @sent_files()
+    .flat_map(file => audit.missing_rows(history, read_sent_file(file))
+      .map(row => Missing { row, file }))
+}
+
+// Lists the .json files that are directly inside a numbered folder of runs/.
+fn Book.sent_files(self) -> List<Path> {
+  if not io.exists(@runs_path()) { return [] }
+  var found = List<(Int, Text, Path)>()
+  for run in io.list_names(@runs_path()) {
+    number = run.parse_digits(10) else continue
+    folder: Path = "{@runs_path()}/{run}"
+    if kind_of(folder) is not :folder { continue }
+    for name in io.list_names(folder) {
+      file: Path = "{folder}/{name}"
+      if name.ends_with(".json") and kind_of(file) is :file { found.push((number, name, file)) }
+    }
+  }
+
+  found.sort_by(each => (each.0, each.1[..]))
+  found.map(each => each.2)
+}
+
+// Follows links. It fails for one that leads nowhere, since that may hide what was sent.
+fn kind_of(path: Path) -> system.FileKind {
+  (io.stat(path) else fail io.error(path, :missing)).kind
+}
+
+// The reader tests the count and the control total, since they're claims of the type.
+fn read_sent_file(path: Path) -> BankFile {
+  contents = io.read(path)
+  json.decode_strict<BankFile>(contents) catch problem {
+    fail BadFile { path, message: "it isn't a valid bank file: {problem}" }
+  }
 }
 
 // Returns the folder of the last run that built any files.

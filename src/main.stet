@@ -4,7 +4,7 @@ import cores
 import io
 import system
 import ./bank_file { TotalTooLarge }
-import ./book { BadFile, EditInTheWay, NoNextRun }
+import ./book { BadFile, EditInTheWay, Missing, NoNextRun }
 import ./collection { Collection }
 import ./intake { IdInUse }
 import ./plan
@@ -40,6 +40,8 @@ data Build {
 Options is cli.Cli { command as "COMMAND" }
 Build is cli.Cli { workers as "--workers N" }
 
+data HistoryHasForgotten { count: Int, first: Missing }
+
 fn init(folder: Path) -> Text {
   book.create(folder)
   ""
@@ -67,6 +69,9 @@ fn build(folder: Path, due_files: [cli.File], worker_count: WorkerCount) -> Text
 
   var opened = book.open(folder)
   history = opened.read_history()
+  missing = opened.find_missing(history)
+  if missing.first() is some(first) { fail HistoryHasForgotten { count: missing.size, first } }
+
   earlier_held = opened.read_held()
   listed = read_due(due_files)
   made = plan.make(history, earlier_held, listed, worker_count)
@@ -161,6 +166,13 @@ fn main() -> u8 {
   report = run(options.command) catch failure {
     return match failure {
       BadFile(bad) => report_error(1, "{bad.path}: {bad.message}")
+      HistoryHasForgotten(forgotten) => report_error(
+        1,
+        "history.csv lacks or misstates {forgotten.count} sent "
+          + "{if forgotten.count == 1 { "entry" } else { "entries" }}, starting with "
+          + "{forgotten.first.row.collection.id} in {forgotten.first.file}. "
+          + "`sequencer missing` lists the rows to put back",
+      )
       IdInUse(clash) => report_error(1, "collection {clash.id} {clash.owner.message}")
       TotalTooLarge(total) => report_error(1, "the total of {total.file_name} is too large")
       EditInTheWay(edited) => report_error(

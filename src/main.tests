@@ -45,6 +45,14 @@ fn stopped(exit_code: Int, message: Str) -> CommandResult {
   CommandResult { exit_code, stderr: "sequencer: {message}\n" }
 }
 
+fn forgotten(how_many: Str, first: Str) -> CommandResult {
+  stopped(
+    1,
+    "history.csv lacks or misstates {how_many}, starting with {first}. "
+      + "`sequencer missing` lists the rows to put back",
+  )
+}
+
 test "init starts an empty book, and never replaces a history" with scenarios {
   with_book(() => {
     expect run_command("init fresh") == printed("")
@@ -153,8 +161,162 @@ test "an older history that's put back charges nobody again" with scenarios {
     write_file("book/history.csv", history)
     write_file("one.csv", "{due_header}{id},di,gym,2027-01-11,core,2500\n")
     before = all_files()
-    expect run_command("build book one.csv").exit_code == 1
+    expect run_command("build book one.csv")
+      == forgotten("1 sent entry", "di-1 in book/runs/0001/2027-01-11_core_gym.json")
     expect all_files() == before
+  })
+}
+
+const history_header = "id,mandate,creditor,date,scheme,amount_cents,sequence,status\n"
+
+const sent_path = "book/runs/0001/2027-01-11_core_gym.json"
+
+const sent_to_ann = `{"creditor":"gym","date":"2027-01-11","scheme":"core","count":1,`
+  + `"control_total_cents":2500,`
+  + `"entries":[{"id":"ann-1","mandate":"ann","sequence":"first","amount_cents":2500}]}`
+
+const row_for_ann = "ann-1,ann,gym,2027-01-11,core,2500,first,pending\n"
+
+// Runs a test's commands on a book that has one sent file, and the given rows in its history.
+fn with_sent_file(rows: Str, scene: fn()) {
+  with_book(() => {
+    write_file("book/history.csv", history_header + rows)
+    write_file(sent_path, sent_to_ann)
+    scene()
+  })
+}
+
+test "while an entry is missing, a build is refused whatever is due" with scenarios {
+  with_sent_file("", () => {
+    write_file("again.csv", "{due_header}ann-1,ann,gym,2027-01-11,core,2500\n")
+    write_file("empty.csv", due_header)
+    before = all_files()
+    for name in ["again.csv", "due.csv", "empty.csv", "results.csv", "typo.csv"] {
+      expect run_command("build book {name}") == forgotten("1 sent entry", "ann-1 in {sent_path}")
+    }
+
+    expect all_files() == before
+  })
+}
+
+test "a mandate that a spreadsheet has saved as a number isn't taken for a new one" with scenarios {
+  with_sent_file("ann-1,7,gym,2027-01-11,core,2500,first,pending\n", () => {
+    write_file(sent_path, sent_to_ann.replace(`"ann"`, `"007"`))
+    write_file("due.csv", "{due_header}ann-2,007,gym,2027-02-11,core,2500\n")
+    expect run_command("build book due.csv") == forgotten("1 sent entry", "ann-1 in {sent_path}")
+  })
+}
+
+test "only the .json files in numbered folders count as sent" with scenarios {
+  rows = "old-1,cy,gym,2026-12-11,core,900,first,settled\n"
+    + "ann-1,ann,gym,2027-01-11,core,2500,first,returned\n"
+  with_sent_file(rows, () => {
+    for other in [
+      "0001/receipt.txt", "0001/a.json.bak", "0001/a.JSON", "0001/old/a.json", "0001/b.json/a.json",
+      "notes/todo.json", "-1/a.json", "1a/a.json", "index.json", "0000",
+    ] {
+      write_file("book/runs/{other}", "not a bank file\n")
+    }
+
+    write_file(
+      "due.csv",
+      """
+        id,mandate,creditor,date,scheme,amount_cents
+        ann-1,ann,gym,2027-01-11,core,2500
+        ann-2,ann,gym,2027-02-11,core,2500
+        cy-1,cy,gym,2027-02-11,core,900
+
+        """,
+    )
+    expect run_command("build book due.csv") == printed("""
+      book/runs/0002/2027-02-11_core_gym.json: 1 first, 1 recurring, 3400 cents
+      skipped: 1 already sent or listed twice
+
+      """)
+  })
+}
+
+fn damaged_files() -> List<List<u8>> {
+  huge = `{"id":"x","mandate":"x","sequence":"first","amount_cents":` + "{Int.max_value()}}"
+  texts: List<Text> = [
+    "",
+    "[]",
+    sent_to_ann.trim_suffix("}"),
+    sent_to_ann + sent_to_ann,
+    `{"creditor":"gym","date":"2027-01-11","scheme":"core"}`,
+    sent_to_ann.replace(`"count":1`, `"count":2`),
+    sent_to_ann.replace(`total_cents":2500`, `total_cents":3200`),
+    // This total would be right if the sum wrapped around.
+    sent_to_ann
+      .replace(`"count":1`, `"count":3`)
+      .replace(`total_cents":2500`, `total_cents":2498`)
+      .replace("[", "[{huge},{huge},"),
+    sent_to_ann.replace("2500", "0"),
+    sent_to_ann.replace("2500", "2500.0"),
+    sent_to_ann.replace("first", "final"),
+    sent_to_ann.replace("01-11", "02-30"),
+    sent_to_ann.replace("ann-1", " ann-1"),
+    sent_to_ann.replace(`"count"`, `"currency":"EUR","count"`),
+    sent_to_ann.replace(`"count"`, `"entries":[],"count"`),
+  ]
+  texts.map(text => copy text.bytes) + [sent_to_ann.bytes.replace("gym", [0xff])]
+}
+
+test "a sent file that isn't valid is named" with scenarios {
+  with_sent_file(row_for_ann, () => {
+    write_file(sent_path, each(damaged_files()))
+    before = all_files()
+    refused = run_command("build book due.csv")
+    expect refused.exit_code == 1 and refused.stdout == ""
+    expect refused.stderr.starts_with("sequencer: {sent_path}: it isn't a valid bank file: ")
+    expect all_files() == before
+  })
+}
+
+test "runs that can't be read aren't taken for none" with scenarios {
+  path = each("book/runs", "book/runs/0001", sent_path)
+  with_sent_file(row_for_ann, () => {
+    before = all_files()
+    main_host().edit_disk((edit disk) => disk.denied = [path])
+    expect run_command("build book due.csv") == stopped(2, "{path}: access is denied")
+    expect all_files() == before
+  })
+}
+
+test "nor is a runs/ that isn't a folder" with scenarios {
+  with_book(() => {
+    write_file("book/runs", "")
+    before = all_files()
+    expect run_command("build book due.csv") == stopped(2, "book/runs: it isn't a folder")
+    expect all_files() == before
+  })
+}
+
+fn make_link(target: Str, at: Str) {
+  main_host().run_function(() => {
+    file_details.make_symlink(system.any_path(target), system.any_path(at)) catch e { panic("{e}") }
+  })
+}
+
+test "a link in runs/ is followed, or else stops the build" with scenarios {
+  (link, folder, sent) =
+    each(("0002", "book/runs", "0002/a.json"), ("0001/a.json", "book/runs/0001", "0001/a.json"))
+  target = if link == "0002" { "moved" } else { "moved/a.json" }
+  with_sent_file(row_for_ann, () => {
+    make_link(target, "book/runs/{link}")
+    expect run_command("build book due.csv")
+      == stopped(2, "book/runs/{link}: no such file or folder")
+    write_file("{folder}/moved/a.json", sent_to_ann.replace("ann", "bo"))
+    expect run_command("build book due.csv")
+      == forgotten("1 sent entry", "bo-1 in book/runs/{sent}")
+  })
+}
+
+test "a link that leaves its folder in runs/ stops the build" with scenarios {
+  with_sent_file(row_for_ann, () => {
+    write_file("book/moved/a.json", sent_to_ann)
+    make_link("../moved", "book/runs/0002")
+    expect run_command("build book due.csv") == stopped(2, "book/runs/0002: access is denied")
   })
 }
 
@@ -293,11 +455,14 @@ test "whatever fails, a build's history, held list and files are all saved or no
   with_book(() => check_all_or_nothing("build book due.csv", reads: ["status book"]))
 }
 
-// Fails after its commit, as runs/ can't be made, and then clears the way for the next command.
+// Fails after its commit, as its run can't be numbered, and then clears the way for the next
+// command.
 fn fail_a_build() {
-  write_file("book/runs", "")
-  expect run_command("build book due.csv") == stopped(2, "book/runs: it isn't a folder")
-  remove_file("book/runs")
+  last = "book/runs/{Int.max_value()}"
+  write_file(last, "")
+  expect run_command("build book due.csv")
+    == stopped(2, "no run's number can follow {last}, so rename it")
+  remove_file(last)
 }
 
 test "a held collection that's dropped after a failed build isn't charged" with scenarios {

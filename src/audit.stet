@@ -1,0 +1,24 @@
+// Compares the history with the files that were sent. A history that has forgotten one of their
+// entries would have it charged again, or give its mandate a second first.
+import ./bank_file { BankFile, Entry }
+import ./collection { Collection, Record }
+import ./history { History }
+
+// Returns the row to put back for each of the file's entries that the history lacks or misstates.
+pub fn missing_rows(history: History, file: BankFile) -> List<Record> {
+  file.entries.map(entry => row_for(file, entry)).filter(row => not has_row(history, row))
+}
+
+fn row_for(file: BankFile, entry: Entry) -> Record {
+  Entry { id, mandate, sequence, amount_cents } = entry
+  BankFile { creditor, date, scheme, .. } = file
+  collection = Collection { id, mandate, creditor, date, scheme, amount_cents }
+  Record { collection, sequence, status: :pending }
+}
+
+// Any status will do.
+fn has_row(history: History, row: Record) -> Bool {
+  history.records.get(row.collection.id) is some(kept)
+    and kept.collection == row.collection
+    and kept.sequence == row.sequence
+}
