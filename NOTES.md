@@ -36,6 +36,8 @@
 8. No build succeeds while history.csv lacks or misstates an entry of a sent file, so nothing in
    runs/ is ever filed again.
 9. A book that only this program has changed is never refused by that check, even after a crash.
+10. Once the rows that `missing` lists are put back, nothing is missing, unless sent files disagree
+    about one id.
 
 ## Other rules
 - Of several collections that could be a mandate's first, one with the earliest date gets it. If
@@ -60,6 +62,9 @@
   amounts that a due file could have. Its name isn't compared with its contents.
 - A link in place of a numbered folder or a sent file is followed. If it leads nowhere, or out of the
   folder that it's in, it counts as one that can't be read.
+- An entry that's in two sent files is counted and listed once for each.
+- `missing` refuses a history.csv that the other commands would, such as one with a repeated id or
+  two pending firsts on a mandate.
 - A file is named DATE_SCHEME_CREDITOR.json, with `_` and unusual characters percent-encoded. A name
   of more than 255 bytes is cut short, and ends with `+` and a hash of the whole.
 - `init` refuses a folder that has history.csv, held.csv, runs, .draft or .committed. A history

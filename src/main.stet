@@ -30,6 +30,7 @@ type Command =
   | build(book: cli.File, due: DueFiles, Build)  // build the bank's files for the due collections
   | results(book: cli.File, file: cli.File)  // take in the bank's results
   | status(book: cli.File)  // list how each mandate's next collection would be marked
+  | missing(book: cli.File)  // list the rows that the history needs for what was sent
 
 type DueFiles = List<cli.File> where it.size > 0
 
@@ -132,12 +133,19 @@ fn status(folder: Path) -> Text {
   tables.write_mandates(opened.read_history())
 }
 
+fn list_missing(folder: Path) -> Text {
+  var opened = book.open(folder)
+  history = opened.read_history()
+  tables.write_records(opened.find_missing(history).map(missing => missing.row))
+}
+
 fn run(command: Command) -> Text {
   match command {
     :init(folder) => init(folder.path())
     :build(folder, due, options) => build(folder.path(), due, options.workers else cores.count())
     :results(folder, file) => take_results(folder.path(), file.path())
     :status(folder) => status(folder.path())
+    :missing(folder) => list_missing(folder.path())
   }
 }
 

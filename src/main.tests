@@ -83,7 +83,8 @@ test "a folder without a history isn't taken for an empty book" with scenarios {
 }
 
 test "nothing is removed from a folder that isn't a book, or added to it" with scenarios {
-  command = each("status other", "build other due.csv", "results other results.csv")
+  command =
+    each("status other", "missing other", "build other due.csv", "results other results.csv")
   with_book(() => {
     write_file("other/.draft/novel.txt", "chapter 1")
     write_file("other/.committed/history.csv", history)
@@ -104,11 +105,12 @@ test "results change what's next, and can be given again" with scenarios {
   })
 }
 
-test "results and status don't need to read held.csv" with scenarios {
+test "results, status and missing don't need to read held.csv" with scenarios {
   with_book(() => {
     write_file("book/held.csv", due_header)
     main_host().edit_disk((edit disk) => disk.denied = ["book/held.csv"])
-    expect run_command(each("results book results.csv", "status book")).exit_code == 0
+    expect run_command(each("results book results.csv", "status book", "missing book")).exit_code
+      == 0
   })
 }
 
@@ -195,6 +197,7 @@ test "while an entry is missing, a build is refused whatever is due" with scenar
       expect run_command("build book {name}") == forgotten("1 sent entry", "ann-1 in {sent_path}")
     }
 
+    expect run_command("missing book") == printed(history_header + row_for_ann)
     expect all_files() == before
   })
 }
@@ -233,8 +236,92 @@ test "only the .json files in numbered folders count as sent" with scenarios {
       skipped: 1 already sent or listed twice
 
       """)
+    expect run_command("missing book") == printed(history_header)
   })
 }
+
+test "a book with no runs/ has nothing missing" with scenarios {
+  with_book(() => expect run_command("missing book") == printed(history_header))
+}
+
+test "missing lists the rows to put back, and results and status work meanwhile" with scenarios {
+  with_book(() => {
+    write_file(
+      "book/history.csv",
+      history_header + """
+        old-1,cy,gym,2026-12-11,core,900,first,settled
+        ann-1,ann,gym,2027-01-11,core,2500,first,returned
+        bo-1,bo,pool,2027-01-11,core,70,first,settled
+        cy-1,cy,gym,2027-01-11,core,900,first,settled
+
+        """,
+    )
+    write_file(
+      "book/runs/9999/2027-01-11_core_gym.json",
+      `{"creditor":"gym","date":"2027-01-11","scheme":"core","count":3,"control_total_cents":3500,`
+        + `"entries":[{"id":"zed-1","mandate":"zed","sequence":"first","amount_cents":100},`
+        + `{"id":"ann-1","mandate":"ann","sequence":"first","amount_cents":2500},`
+        + `{"id":"cy-1","mandate":"cy","sequence":"recurring","amount_cents":900}]}`,
+    )
+    write_file(
+      "book/runs/9999/2027-01-11_core_pool.json",
+      `{"creditor":"pool","date":"2027-01-11","scheme":"core","count":1,"control_total_cents":700,`
+        + `"entries":[{"id":"bo-1","mandate":"bo","sequence":"first","amount_cents":700}]}`,
+    )
+    write_file(
+      "book/runs/10000/2027-01-08_b2b_gym.json",
+      `{"creditor":"gym","date":"2027-01-08","scheme":"b2b","count":1,"control_total_cents":40000,`
+        + `"entries":[{"id":"di-1","mandate":"di, ltd","sequence":"first","amount_cents":40000}]}`,
+    )
+    expect run_command("missing book") == printed(
+      history_header + """
+        zed-1,zed,gym,2027-01-11,core,100,first,pending
+        cy-1,cy,gym,2027-01-11,core,900,recurring,pending
+        bo-1,bo,pool,2027-01-11,core,700,first,pending
+        di-1,"di, ltd",gym,2027-01-08,b2b,40000,first,pending
+
+        """
+    )
+    expect run_command("build book due.csv")
+      == forgotten("4 sent entries", "zed-1 in book/runs/9999/2027-01-11_core_gym.json")
+
+    write_file("book/runs/9999/damaged.json", "")
+    write_file("results.csv", "id,outcome\nbo-1,returned\nann-1,returned\n")
+    expect run_command("results book results.csv") == printed("results: 1 new, 1 already known\n")
+    expect run_command("status book").exit_code == 0
+  })
+}
+
+test "two folders with one number are one run, whose files go by name" with scenarios {
+  with_sent_file("", () => {
+    write_file("book/runs/1/1.json", sent_to_ann.replace("ann", "bo"))
+    expect run_command("missing book")
+      == printed(history_header + row_for_ann.replace("ann", "bo") + row_for_ann)
+  })
+}
+
+test "an entry that was sent twice is listed twice, and one row does for both" with scenarios {
+  with_sent_file("", () => {
+    write_file("book/runs/0002/again.json", sent_to_ann)
+    expect run_command("missing book") == printed(history_header + row_for_ann + row_for_ann)
+    write_file("book/history.csv", history_header + row_for_ann)
+    expect run_command("missing book") == printed(history_header)
+  })
+}
+
+test "if sent files disagree about an id, one of them has to be moved out" with scenarios {
+  other_path = "book/runs/0002/again.json"
+  with_sent_file(row_for_ann, () => {
+    write_file(other_path, sent_to_ann.replace("2500", "700"))
+    expect run_command("missing book")
+      == printed(history_header + row_for_ann.replace("2500", "700"))
+    expect run_command("build book due.csv") == forgotten("1 sent entry", "ann-1 in {other_path}")
+    remove_file(other_path)
+    expect run_command("build book due.csv").exit_code == 0
+  })
+}
+
+const checking_commands: List<Text> = ["build book due.csv", "missing book"]
 
 fn damaged_files() -> List<List<u8>> {
   huge = `{"id":"x","mandate":"x","sequence":"first","amount_cents":` + "{Int.max_value()}}"
@@ -266,7 +353,7 @@ test "a sent file that isn't valid is named" with scenarios {
   with_sent_file(row_for_ann, () => {
     write_file(sent_path, each(damaged_files()))
     before = all_files()
-    refused = run_command("build book due.csv")
+    refused = run_command(each(checking_commands))
     expect refused.exit_code == 1 and refused.stdout == ""
     expect refused.stderr.starts_with("sequencer: {sent_path}: it isn't a valid bank file: ")
     expect all_files() == before
@@ -278,7 +365,7 @@ test "runs that can't be read aren't taken for none" with scenarios {
   with_sent_file(row_for_ann, () => {
     before = all_files()
     main_host().edit_disk((edit disk) => disk.denied = [path])
-    expect run_command("build book due.csv") == stopped(2, "{path}: access is denied")
+    expect run_command(each(checking_commands)) == stopped(2, "{path}: access is denied")
     expect all_files() == before
   })
 }
@@ -287,7 +374,7 @@ test "nor is a runs/ that isn't a folder" with scenarios {
   with_book(() => {
     write_file("book/runs", "")
     before = all_files()
-    expect run_command("build book due.csv") == stopped(2, "book/runs: it isn't a folder")
+    expect run_command(each(checking_commands)) == stopped(2, "book/runs: it isn't a folder")
     expect all_files() == before
   })
 }
@@ -584,8 +671,13 @@ test "init never takes over a file that a build could have left" with scenarios 
 
 test "wherever a build is killed, a command that adds to runs/ names the folder" with scenarios {
   set_time_limit(120s)
-  command =
-    each("status book", "results book results.csv", "build book one.csv", "build book typo.csv")
+  command = each(
+    "status book",
+    "missing book",
+    "results book results.csv",
+    "build book one.csv",
+    "build book typo.csv",
+  )
   with_book(() => {
     write_file("one.csv", "{due_header}di-1,di,gym,2027-01-12,core,5\n")
     kill_build_at(each(1..=most_file_operations))
@@ -623,6 +715,7 @@ table Concurrent | arguments: Str {
   build          | "build book due.csv"
   results        | "results book results.csv"
   status         | "status book"
+  missing        | "missing book"
 }
 
 test "two commands at once act as if one ran after the other" (

@@ -55,6 +55,7 @@ data Model {
 data Filed { id: Text, mandate: Text, sequence: Text, cents: Int, file: Text, path: Text }
 
 const due_header = "id,mandate,creditor,date,scheme,amount_cents"
+const history_header = "{due_header},sequence,status"
 
 fn Debit.file(self) -> Text { "{@day.date}_{@scheme()}_{@creditor}.json" }
 
@@ -231,6 +232,7 @@ fn expect_book_agrees(model: Model) {
   }
 
   expect run_command("status book") == CommandResult { stdout: status }
+  expect run_command("missing book") == CommandResult { stdout: "{history_header}\n" }
 }
 
 fn saved_history() -> Text {
@@ -352,18 +354,53 @@ fn expect_nothing_sent_again(model: Model) {
   expect main_host().edit_disk(disk => disk.files) == before
 }
 
+fn cell(row: Str, column: Column) -> Str { row.split(',').list()[Int(column)] }
+
+// Follows README.md's repair, with the rows that `missing` listed.
+fn repair(listed: [Str], model: Model) {
+  var rows = Map<Text, Text>()
+  for row in saved_history().lines()[1..] { rows[cell(row, :id)] = row }
+  for row in listed { rows[cell(row, :id)] = row }
+  rows.retain((id, _) => model.sent.any(sent => sent.listed.id == id))
+
+  for customer in Customer.all {
+    firsts =
+      model.sent_for(customer).filter(sent => rows[sent.listed.id].ends_with(",first,pending"))
+    for at, first in firsts {
+      if at < firsts.size - 1 { rows[first.listed.id] = first.line() }
+    }
+  }
+
+  write_file("book/history.csv", "{history_header}\n" + rows.map((_, row) => "{row}\n").join(""))
+  expect run_command("missing book") == CommandResult { stdout: "{history_header}\n" }
+
+  results = model.sent.flat_map(sent => sent.answers.map(answer => "{sent.listed.id},{answer}\n"))
+  write_file("results.csv", "id,outcome\n" + results.join(""))
+  expect run_command("results book results.csv").exit_code == 0
+}
+
 fn play_loss(loss: Loss, model: Model) {
   loss.make(model)
   expect_nothing_sent_again(model)
+
+  rows = model.missing().map(entry => Sent { ..model.sent_as(entry), answers: [] }.line() + "\n")
+  listed = run_command("missing book")
+  expect listed == CommandResult { stdout: "{history_header}\n" + rows.join("") }
+
+  repair(listed.stdout.lines()[1..], model)
+  expect_book_agrees(model)
+  expect_nothing_sent_again(model)
 }
 
-test "whatever the history forgets, nothing is sent again" (rounds: Rounds, loss: Loss)
-    with scenarios {
+test "whatever the history forgets, nothing is sent again, and the repair restores it" (
+  rounds: Rounds,
+  loss: Loss,
+) with scenarios {
   set_time_limit(120s)
   play(rounds, model => play_loss(loss, model))
 }
 
-test "nor is it in a busy book, with each kind of loss" with scenarios {
+test "so it is in a busy book, with each kind of loss" with scenarios {
   set_time_limit(120s)
   var rng = random.new(each(0..4))
   back = u8(rng.below(256))

@@ -52,14 +52,20 @@ pub fn read_history(text: Str) -> History {
 
 // Sorts the rows, so that their order doesn't depend on which worker was quicker.
 pub fn write_history(history: History) -> Text {
-  var rows = history.records.map((_, record) => HistoryRow {
+  var rows = history.records.map((_, record) => history_row(record))
+  rows.sort_by(row => (row.collection.value.date, row.collection.value.creditor[..]))
+  write_rows(rows)
+}
+
+// Writes rows for history.csv, in the given order.
+pub fn write_records(records: [Record]) -> Text { write_rows(records.map(history_row)) }
+
+fn history_row(record: Record) -> HistoryRow {
+  HistoryRow {
     collection: Flat(record.collection),
     sequence: record.sequence,
     status: record.status,
-  })
-
-  rows.sort_by(row => (row.collection.value.date, row.collection.value.creditor[..]))
-  write_rows(rows)
+  }
 }
 
 // Lists each mandate in the history, with what would happen to its next collection.
