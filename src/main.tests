@@ -591,6 +591,61 @@ fn kill_build_at(operation: Int) {
   run_interrupted("build book due.csv", operation, caller => sim.kill(caller))
 }
 
+test "whatever fails, the check never refuses a book that only the program has changed"
+    with scenarios {
+  set_time_limit(300s)
+  with_book(() => {
+    write_file("one.csv", "{due_header}di-1,di,gym,2027-01-12,core,5\n")
+    expect run_command("build book one.csv").exit_code == 0
+
+    // What `missing` prints has to be what it was before the command or after it, which is no rows.
+    check_all_or_nothing(each("build book due.csv", "results book results.csv"), reads: [
+      "missing book", "status book",
+    ])
+    expect run_command("missing book") == printed(history_header)
+  })
+}
+
+test "nor does it, whatever the ids, dates and amounts" (collection: Collection) with scenarios {
+  with_book(() => {
+    write_file("book/history.csv", history_header)
+    write_file("due.csv", tables.write_collections([collection]))
+    expect run_command("build book due.csv").stdout.starts_with("book/runs/0001/")
+    expect run_command("missing book") == printed(history_header)
+
+    // The row that's listed for it is the one that was lost.
+    saved = read_file("book/history.csv") else panic("the book has lost a file")
+    write_file("book/history.csv", history_header)
+    expect run_command("missing book") == printed(saved)
+  })
+}
+
+test "a stopped build is finished before the check, and so its files are checked" with scenarios {
+  with_book(() => {
+    fail_a_build()
+    write_file("book/history.csv", history)
+    expect run_command("build book due.csv") == CommandResult {
+      exit_code: 1,
+      stderr: "sequencer: finished an earlier build, whose files are in book/runs/0001\n"
+        + forgotten("3 sent entries", "ann-2 in {sent_path}").stderr,
+    }
+  })
+}
+
+test "wherever a build is killed, putting the old history back charges nobody twice"
+    with scenarios {
+  set_time_limit(120s)
+  with_book(() => {
+    kill_build_at(each(1..=most_file_operations))
+    write_file("book/history.csv", history)
+    next = run_command("build book due.csv")
+    expect next.exit_code == if next.stderr.contains("lacks or misstates 3 sent") { 1 } else { 0 }
+    expect all_files()
+        .count((path, contents) => path.ends_with(".json") and contents.contains("cy-1"))
+      == 1
+  })
+}
+
 table HandEdit  | file_name: Str {
   add_past      | "history.csv"
   add_held      | "held.csv"
