@@ -693,18 +693,49 @@ test "wherever a build is killed, no command undoes what's then edited by hand" 
   })
 }
 
+// Edits the table at `path` once the command has read the book, and is waiting for its input.
+fn expect_edit_is_kept(command: Str, input: Str, path: Str, make_edit: fn()) {
+  set_disk_fault(:stalled(input))
+  process = start_command(command)
+  expect process.wait_for_exit(1s) is none
+  make_edit()
+  edited = read_file(path)
+  set_disk_fault(:ok)
+  expect process.wait_for_exit(10s) == 2
+  expect read_file(path) == edited
+}
+
 test "an edit by hand isn't undone by a command that read the book before it" with scenarios {
   (command, input) =
     each(("build book due.csv", "due.csv"), ("results book results.csv", "results.csv"))
+  with_book(
+    () => expect_edit_is_kept(command, input, "book/history.csv", () => HandEdit.add_past.make())
+  )
+}
+
+const large_table_rows = 50_000
+
+test "nor is an edit anywhere in a large table, even one that keeps its size" with scenarios {
+  set_time_limit(120s)
+  (command, input, path) = each(
+    ("build book due.csv", "due.csv", "book/history.csv"),
+    ("build book due.csv", "due.csv", "book/held.csv"),
+    ("results book results.csv", "results.csv", "book/history.csv"),
+  )
+  row = each(0, large_table_rows / 2, large_table_rows - 1)
+  (start, ending, edited_ending) = if path == "book/held.csv" {
+    (due_header, "5", "7")
+  } else {
+    (history, "5,first,pending", "5,first,settled")
+  }
+
+  rows = List.filled_by(large_table_rows, at => "old-{at},m-{at},gym,2026-01-05,core,")
+  was = start + rows.map(each => "{each}{ending}\n").join("")
+  edited = was.replace(rows[row] + ending, rows[row] + edited_ending)
+  expect edited != was and edited.size == was.size
   with_book(() => {
-    set_disk_fault(:stalled(input))
-    process = start_command(command)
-    expect process.wait_for_exit(1s) is none
-    HandEdit.add_past.make()
-    edited = read_file("book/history.csv")
-    set_disk_fault(:ok)
-    expect process.wait_for_exit(10s) == 2
-    expect read_file("book/history.csv") == edited
+    write_file(path, was)
+    expect_edit_is_kept(command, input, path, () => write_file(path, edited))
   })
 }
 
