@@ -4,8 +4,24 @@ import ./bank_file { BankFile, Entry }
 import ./collection { Collection, Record }
 import ./history { History }
 
+// The history has the entry's id, with the same details and the same mark.
+pub spec fn remembers(history: History, file: BankFile, entry: Entry) -> Bool {
+  history.records.get(entry.id) is some(kept)
+    and Record { ..kept, status: :pending } == file.record_of(entry)
+}
+
 // Returns the row to put back for each of the file's entries that the history lacks or misstates.
 pub fn missing_rows(history: History, file: BankFile) -> List<Record> {
+  claim every entry in file.entries {
+    remembers(history, file, entry) or result.has(file.record_of(entry))
+  }
+
+  claim every row in result {
+    any entry in file.entries {
+      row == file.record_of(entry) and not remembers(history, file, entry)
+    }
+  }
+
   file.entries.map(entry => row_for(file, entry)).filter(row => not has_row(history, row))
 }
 

@@ -113,6 +113,32 @@ pub fn Book.read_held(edit self) -> Map<Id, Collection> {
 
 // Goes by run number, then file name, then the order in the file.
 pub fn Book.find_missing(self, history: History) -> List<Missing> {
+  // Every sent file is read, and none that's damaged is passed over.
+  claim if succeeds {
+    last Book.sent_files returned paths and every path in paths { read_sent_file(path) returned _ }
+  }
+
+  // Just the entries that the history doesn't remember are listed.
+  claim if succeeds {
+    every read_sent_file(path) returned sent {
+      every entry in sent.entries {
+        audit.remembers(history, sent, entry) or any missing in result {
+          missing.row == sent.record_of(entry) and missing.file == path
+        }
+      }
+    }
+  }
+
+  claim if succeeds {
+    every missing in result {
+      any read_sent_file(path) returned sent {
+        missing.file == path and any entry in sent.entries {
+          missing.row == sent.record_of(entry) and not audit.remembers(history, sent, entry)
+        }
+      }
+    }
+  }
+
   @sent_files()
     .flat_map(file => audit.missing_rows(history, read_sent_file(file))
       .map(row => Missing { row, file }))
@@ -143,6 +169,12 @@ fn kind_of(path: Path) -> system.FileKind {
 
 // The reader tests the count and the control total, since they're claims of the type.
 fn read_sent_file(path: Path) -> BankFile {
+  claim if succeeds {
+    io.read(path) returned _
+      and last io.read returned contents
+      and json.means_strictly(json.unmarked(contents), result)
+  }
+
   contents = io.read(path)
   json.decode_strict<BankFile>(contents) catch problem {
     fail BadFile { path, message: "it isn't a valid bank file: {problem}" }

@@ -3,13 +3,14 @@ import cli
 import cores
 import io
 import system
+import ./audit
 import ./bank_file { TotalTooLarge }
 import ./book { BadFile, EditInTheWay, Missing, NoNextRun }
 import ./collection { Collection }
 import ./intake { IdInUse }
 import ./plan
 import ./tables
-import ./workers { BuiltFile, WorkerCount }
+import ./workers { BuiltFile, WorkerCount, times_filed }
 
 must only panic explicitly
 
@@ -64,6 +65,26 @@ fn build(folder: Path, due_files: [cli.File], worker_count: WorkerCount) -> Text
   }
 
   claim if succeeds { book.Book.save_run returned _ }
+
+  // Nothing is planned unless the history remembers every entry of every sent file.
+  claim before plan.make(history, _, _, _) {
+    (last book.Book.sent_files returned paths
+        and every path in paths { book.read_sent_file(path) returned _ })
+      and every book.read_sent_file(_) returned sent {
+        every entry in sent.entries { audit.remembers(history, sent, entry) }
+      }
+  }
+
+  // No id that's in a sent file goes into another.
+  claim before book.Book.save_run(_, _, _, files) {
+    every book.read_sent_file(_) returned sent {
+      every entry in sent.entries {
+        every collection: Collection {
+          collection.id != entry.id or times_filed(files, collection) == 0
+        }
+      }
+    }
+  }
 
   // The lock comes first, since one of the due files may be the book's own held.csv.
   claim before read_due(_) { book.open returned _ }
@@ -134,6 +155,8 @@ fn status(folder: Path) -> Text {
 }
 
 fn list_missing(folder: Path) -> Text {
+  claim never uses files except [files.read, book.open]
+
   var opened = book.open(folder)
   history = opened.read_history()
   tables.write_records(opened.find_missing(history).map(missing => missing.row))
