@@ -55,11 +55,39 @@ a failed write, run the same command again. It finishes the work, and sends noth
 before you edit the book, or it may stop and ask you to make the edit again.
 
 Each command reads the whole history into memory. Building a million collections takes about 5 s
-and 1.1 GB, and most of that time goes to the CSV files, which more workers don't speed up.
+and 1.3 GB, and most of that time goes to the CSV files, which more workers don't speed up. Checking
+a million entries in runs/ adds about 1 s, or 3 s if they're spread over 200,000 files.
+
+## If the history forgets what was sent
+That can happen when an older history.csv is put back, or a spreadsheet saves the id `001` as `1`.
+So every build first checks the history against the *sent files*, which are the `.json` files
+directly inside the numbered folders of runs/. An entry is *missing* unless history.csv has its id
+with the same mandate, creditor, date, scheme, amount and sequence, in any status. Rows that are in
+no sent file are fine.
+
+While any entry is missing, `build` exits with 1 and saves nothing. `results` and `status` don't
+check, so they still work. To repair the book:
+
+1. Run `sequencer missing book`. It prints the header and a `pending` row for each missing entry, by
+   run number, then file name, then order in the file. It exits with 0 whether or not there are any.
+2. Put the rows in history.csv, replacing any with the same id. A row that's listed twice was filed
+   twice, and goes in once. If an id itself was changed, delete the row that has the wrong one.
+3. Where that leaves a mandate two pending firsts, enter the bank's outcome for the earlier by hand.
+4. Give the bank's results again, with `sequencer results`.
+
+If two sent files disagree about one id, no row matches both, so move one of them out of the book. A
+sent file that isn't a valid bank file, or whose count or control total is wrong, stops `build` and
+`missing` with 1. If runs/ or a sent file can't be read, they stop with 2.
+
+The check has limits:
+- Lost results aren't noticed, since any status will do.
+- Nor is a whole book that's put back from a backup, since its history and its runs agree.
+- Old rows can be pruned only once their runs are moved out of the book. Their ids can then be sent
+  again, and a mandate that's left with no settled row is first again.
 
 ## What's proved
-The proofs begin with the rows that were read from the CSV files, and end at the calls that write
-the book.
+The proofs begin with the rows that were read from the CSV files and the sent files that were found
+in runs/, and end at the calls that write the book.
 
 **The history**
 - It never has two pending firsts on a mandate, and it decides by the table above.
@@ -83,9 +111,16 @@ the book.
   sync has succeeded. Which paths they go to is only tested.
 - A run's number is one more than the highest in runs/, of those that fit in a signed 64-bit number.
 
+**The check against runs/**
+- A build saves nothing unless it has read every sent file that it found, and the history that it
+  read has each of their entries, with the same details and mark. None of their ids goes into a new
+  file. Finding the sent files is only tested.
+- The check finds just the entries of those files that the history lacks or misstates, each as a
+  pending row with the file's details.
+
 **The commands**
-- `build`, `results` and `status` remove and change nothing until they've found the folder's
-  history.csv.
+- `build`, `results`, `status` and `missing` remove and change nothing until they've found the
+  folder's history.csv. `missing` changes nothing but to clear up after a build that was stopped.
 - The exit code is 3 exactly when the work was done and its report couldn't be written. After 1 the
   command has saved nothing, though it may have cleared up after one that was stopped.
 
@@ -97,8 +132,12 @@ the book.
 - That the history, the held list and the files are saved together or not at all, through kills,
   power cuts and disk failures, that earlier runs are left alone, and that commands on one book take
   turns.
-- That an edit by hand isn't saved over, that the history's permissions are kept, that a command
-  names the run that it finishes for another, and that `init` takes over no part of a book.
+- Which files count as sent, the number and order of the missing entries, what `missing` prints, and
+  that the repair restores the book.
+- That the check never refuses a book that only this program has changed, even after a crash.
+- That an edit by hand isn't saved over, anywhere in either table, that the history's permissions
+  are kept, that a command names the run that it finishes for another, and that `init` takes over no
+  part of a book.
 - That a build is refused for its total only if a file's total is too large.
 - That `results` takes in and saves all of a file's results or none, and what `status` lists.
 - Reading and writing CSV, which rows are refused, the reports, and whether a failure exits with 1
@@ -108,5 +147,6 @@ the book.
 - The ids, dates and amounts in every input, as it's read, and that history.csv has no repeated id
   or second pending first.
 - That no worker adds either of those to the history. The build would panic, and save nothing.
+- Each sent file's form, count and control total, as it's read.
 - That a table wasn't edited between being read and being replaced. The command fails with 2.
 - That no two files of a run have one name on the disk. The build fails with 2, and commits nothing.

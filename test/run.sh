@@ -67,3 +67,24 @@ long-1,long,Общество с ограниченной ответственн�
 END
 "$PROGRAM" build book long.csv > report
 expect_equal "a long name" "$(entries 0003)" "long-1 long first"
+
+# A history that has lost all of its rows stops every build, until they're put back.
+cut -d, -f1-7 book/history.csv | sort > remembered
+head -n 1 book/history.csv > header
+cp header book/history.csv
+code=0
+"$PROGRAM" build book due.csv > report 2> refusal || code=$?
+expect_equal "a forgetful history" $code 1
+expect_equal "the count" "$(grep -c " $((3 * mandates + 1)) sent entries" refusal)" 1
+"$PROGRAM" missing book > rows.csv
+expect_equal "rows that differ from those that were lost" \
+  "$(cut -d, -f1-7 rows.csv | sort | comm -3 - remembered | count)" 0
+
+# Each returned first has a later one beside it, so its outcome goes in by hand.
+awk -F, -v OFS=, 'NR == FNR { outcome[$1] = $2; next }
+  outcome[$1] == "returned" { $8 = "returned" } { print }' results.csv rows.csv > book/history.csv
+expect_equal "still missing" "$("$PROGRAM" missing book)" "$(cat header)"
+expect_equal "the results again" "$("$PROGRAM" results book results.csv)" \
+  "results: $((mandates / 2)) new, $((mandates / 2)) already known"
+expect_equal "after the repair" "$("$PROGRAM" build book due.csv | head -n 1)" \
+  "no new files, and the latest are in book/runs/0003"
