@@ -1,32 +1,13 @@
 # Notes
 
 ## Open questions
-1. **A first is returned after a recurring collection has settled. Is the next one first?** The
-   spec says both that a returned first makes the next attempt first, and that a mandate is first
-   *exactly when* nothing on it has settled and stayed so. We follow the second, so the mandate
-   stays recurring. A bank that insists on a successful first would reject those collections.
-2. **What happens to a collection whose mandate's first is still pending?** It can be neither a
-   second first nor recurring, and the spec doesn't say. We hold it back for the operator to list
-   again, since its date may have passed by the time that the bank answers.
-3. **Do creditors share a file?** The spec has one file for each date and scheme, and also has each
-   worker build the files of its own creditors. We give each creditor one file for each date and
-   scheme in a run.
-4. **Which format does the bank read?** The spec names none, and has no account details. We write
-   JSON.
-6. **Are `M1` and `m1` one mandate at the bank?** And an accented letter that's encoded in two ways?
-   We compare ids exactly, so each spelling gets its own first. We could refuse a second spelling.
-7. **Will a book be on a disk that ignores case?** There a build fails every time if its creditors
-   or schemes differ only in case, such as `gym` and `Gym` on one date, and they have to be built
-   separately. Escaping capitals would mend that, but change the names of today's files.
-8. **Should the program keep track of which runs were sent to the bank?** It doesn't. A build that's
-   killed just before its report leaves a folder in runs/ that no later report may name, so the
-   operator has to go by runs/ itself.
+None.
 
 ## Rules that must always hold
 1. No mandate ever has two pending firsts, however many workers or commands run at once.
 2. A collection is marked first exactly when no collection on its mandate has settled without being
    returned. So a returned or rejected first makes the next attempt first again, unless another
-   collection has settled (question 1).
+   collection has settled.
 3. A file's control total is the sum of its amounts in cents, and its count is its number of
    entries.
 4. Nobody is charged twice: a collection goes into one file, once, even if a run is repeated.
@@ -40,11 +21,17 @@
     about one id.
 
 ## Other rules
+- If a first is returned after a recurring collection has settled, the mandate stays recurring.
+- A collection that would be a second pending first is held. It goes out only when the operator
+  lists it again, since its date may have passed by the time that the bank answers.
+- Creditors don't share a file. Each gets one for each date and scheme in a run.
+- The bank's files are JSON.
 - Of several collections that could be a mandate's first, one with the earliest date gets it. If
   different creditors tie, whichever worker comes first wins, so that can differ between runs.
 - Collection ids and mandate ids are each one set for all creditors.
-- Ids, creditors and schemes are any text, and are compared exactly, so `M1` and `m1` differ. One
-  that's blank, or has spaces around it or invisible characters in it, is refused.
+- Ids, creditors and schemes are any text, and are compared exactly. So `M1` and `m1` differ, as do
+  two encodings of an accented letter, and each spelling of a mandate gets its own first. One that's
+  blank, or has spaces around it or invisible characters in it, is refused.
 - An amount is at least 1 cent, and has no decimal point. A file's total has to fit in a signed
   64-bit number.
 - Dates aren't compared with today's, or with the bank's calendar.
@@ -60,13 +47,17 @@
 - A folder in runs/ is numbered if its name is such a number, so `7` and `0007` both hold run 7.
 - A sent file is valid only if it has each documented field once, and no other, with ids, dates and
   amounts that a due file could have. Its name isn't compared with its contents.
-- A link in place of a numbered folder or a sent file is followed. If it leads nowhere, or out of the
-  folder that it's in, it counts as one that can't be read.
+- A link in place of a numbered folder or a sent file is followed. If it leads nowhere, or out of
+  the folder that it's in, it counts as one that can't be read.
 - An entry that's in two sent files is counted and listed once for each.
 - `missing` refuses a history.csv that the other commands would, such as one with a repeated id or
   two pending firsts on a mandate.
 - A file is named DATE_SCHEME_CREDITOR.json, with `_` and unusual characters percent-encoded. A name
   of more than 255 bytes is cut short, and ends with `+` and a hash of the whole.
+- On a disk that ignores case, a build fails if two of its files' names differ only in case, as with
+  `gym` and `Gym` on one date and scheme. Those have to be built separately.
+- The program doesn't record which runs went to the bank. A build that's killed just before its
+  report leaves a folder that no later report may name, so the operator goes by runs/ itself.
 - `init` refuses a folder that has history.csv, held.csv, runs, .draft or .committed. A history
   that's lost has to be restored, with all that's in runs/.
 - In a book, the names .draft and .committed are the program's own, and it removes them.

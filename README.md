@@ -2,7 +2,7 @@
 
 Builds direct debit files for the bank on parallel workers, and marks each collection as the first
 on its mandate or recurring. It keeps the mandate history, and takes in the bank's results between
-runs. [NOTES.md](NOTES.md) has the open questions and the finer rules.
+runs. [NOTES.md](NOTES.md) has the finer rules.
 
 | The mandate has | Its next collection is |
 |-|-|
@@ -38,11 +38,13 @@ sequencer build book book/held.csv
 ```
 
 `build` takes several due files, and `--workers N`, which is one for each core by default. An
-outcome is `settled`, `returned` or `rejected`. The book is a folder:
+outcome is `settled`, `returned` or `rejected`. Ids are compared exactly, so `M1` and `m1` are two
+mandates, and each gets its own first. The book is a folder:
 
 - **runs/0001/** and so on have the files for the bank, in JSON. Send each folder once, and leave it
   there. A file has `creditor`, `date`, `scheme`, `count`, `control_total_cents` and `entries`, each
-  with its `id`, `mandate`, `sequence` and `amount_cents`.
+  with its `id`, `mandate`, `sequence` and `amount_cents`. It's runs/, and not the reports, that
+  shows what there is to send, since a build can be killed just before its report.
 - **held.csv** has the collections that wait for a pending first. They go out only when you give
   them to a later `build`, so first move on any date that has passed. Delete a row to drop it.
 - **history.csv** has a due file's columns, and `sequence` (`first` or `recurring`) and `status`
