@@ -1,7 +1,10 @@
 # Notes
 
 ## Open questions
-None.
+1. Should an overdue collection stay held even if its own date comes to work again? That can happen
+   when its mandate turns recurring and so has a shorter lead, or when the calendar's tables are
+   edited. For now each build judges it afresh, so it then goes out, still within `max_late`.
+   Keeping it held would take a new column in held.csv.
 
 ## Rules that must always hold
 1. No mandate ever has two pending firsts, however many workers or commands run at once.
@@ -11,7 +14,8 @@ None.
 3. A file's control total is the sum of its amounts in cents, and its count is its number of
    entries.
 4. Nobody is charged twice: a collection goes into one file, once, even if a run is repeated.
-5. No due collection is lost: it's in a file, or it's held where the operator can see it.
+5. No due collection is lost: it's in a file, or it's held where the operator can see it. With
+   `--today`, every held collection is due.
 6. The history and the files agree, even after a crash or a power cut.
 7. Nothing is removed from a folder that isn't a book, which is one with no history.csv.
 8. No build succeeds while history.csv lacks or misstates an entry of a sent file, so nothing in
@@ -19,26 +23,43 @@ None.
 9. A book that only this program has changed is never refused by that check, even after a crash.
 10. Once the rows that `missing` lists are put back, nothing is missing, unless sent files disagree
     about one id.
+11. With `--today`, every entry is dated on an open day, with the lead for the mark that it really
+    has, within `max_ahead` and `max_late`, and never before its own date.
+12. Running the same build again, even after a crash, isn't refused.
 
 ## Other rules
 - If a first is returned after a recurring collection has settled, the mandate stays recurring.
-- A collection that would be a second pending first is held. It goes out only when the operator
-  lists it again, since its date may have passed by the time that the bank answers.
+- A collection that would be a second pending first is held. Without `--today`, it goes out only
+  when the operator lists it again, since its date may have passed by the time of the bank's answer.
 - Creditors don't share a file. Each gets one for each date and scheme in a run.
 - The bank's files are JSON.
 - Of several collections that could be a mandate's first, one with the earliest date gets it. If
   different creditors tie, whichever worker comes first wins, so that can differ between runs.
+- With `--today`, only the collections that are within both limits compete for a first, by their own
+  dates. In a tie, one that was held and isn't listed comes first, and then the first that's listed.
 - Collection ids and mandate ids are each one set for all creditors.
 - Ids, creditors and schemes are any text, and are compared exactly. So `M1` and `m1` differ, as do
   two encodings of an accented letter, and each spelling of a mandate gets its own first. One that's
   blank, or has spaces around it or invisible characters in it, is refused.
 - An amount is at least 1 cent, and has no decimal point. A file's total has to fit in a signed
   64-bit number.
-- Dates aren't compared with today's, or with the bank's calendar.
+- Dates are compared with today's and with the bank's calendar only with `--today`. The program
+  takes that date on trust, and never reads the clock.
+- A collection that's past both limits is overdue, even if its own date is still far ahead. So with
+  a `max_late` of 0 or 1, any that's dated on a Saturday is.
+- A collection whose bank date would be after 9999-12-31 is held, or is overdue by the usual rule.
+- A number in schemes.csv may be written as `5.0`, but not as `5.5`.
+- With `--today`, schemes.csv is needed even if nothing is due. A closed.csv that can't be read
+  stops the build with 2, and so does a link in its place that leads nowhere.
+- A wrong command line is refused before the check against runs/, and all else after it.
 - A CSV file has exactly the documented columns, in any order. One bad row refuses the whole
   command.
 - A row that was sent before, or is listed twice, is skipped and counted. With any other details
   its id is refused, so a new attempt after a return or a rejection needs a new id.
+- With `--today`, a row that differs from what was sent only by an earlier date is skipped too.
+  Without it that row is refused, even if it was a build with `--today` that moved the date.
+- With `--today`, a row of held.csv whose id was sent is skipped or refused as a listed one would
+  be. One that's skipped leaves held.csv.
 - A held collection can be listed with another date. To change anything else, edit held.csv.
 - A result may be repeated, and a return stands even if its settlement is reported later. A result
   is refused if its id is unknown, or if it makes a collection both rejected and not.
