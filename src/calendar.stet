@@ -1,5 +1,6 @@
 // The bank's calendar, and the day on which it lets a collection go out. Days are counted from
 // 1970-01-01 in an Int, since a bank date can fall after the last date that can be written.
+import csv
 import time
 import ./collection { Collection, Id, Sequence }
 
@@ -15,6 +16,8 @@ pub data Scheme {
   max_ahead: Days,
   max_late: Days,
 }
+
+pub Scheme is csv.Csv
 
 pub type Calendar {
   today: time.DayNumber,

@@ -1,15 +1,20 @@
-// Reads and writes the CSV files: collections, the mandate history and the bank's results.
+// Reads and writes the CSV files: collections, the mandate history, the bank's results and its
+// calendar.
 import csv
 import format { Flat }
+import time
+import ./calendar { Scheme }
 import ./collection { Collection, Id, Outcome, Record, Sequence, Status }
 import ./history { Conflict, History }
 
 data HistoryRow { collection: Flat<Collection>, sequence: Sequence, status: Status }
 data ResultRow { id: Id, outcome: Outcome }
+data ClosedRow { date: time.Date }
 data MandateRow { mandate: Id, next: Text, pending: Int }
 
 HistoryRow is csv.Csv { is_saved = true }
 ResultRow is csv.Csv
+ClosedRow is csv.Csv
 MandateRow is csv.Csv
 
 // `message` says where in the file the problem is, and what it is.
@@ -98,6 +103,25 @@ pub fn apply_results(text: Str, edit history: History) -> ResultCounts {
   })
 
   counts
+}
+
+pub fn read_schemes(text: Str) -> Map<Id, Scheme> {
+  var schemes = Map<Id, Scheme>()
+  each_row<Scheme>(text, (row, line) => {
+    if schemes.has(row.scheme) {
+      fail at_line(line, "the scheme {row.scheme} has a row already")
+    }
+
+    schemes[row.scheme] = row
+  })
+
+  schemes
+}
+
+pub fn read_closed(text: Str) -> List<time.Date> {
+  var dates = List<time.Date>()
+  each_row<ClosedRow>(text, (row, _) => dates.push(row.date))
+  dates
 }
 
 // Passes each row to `handle`, with its line number. A column that T lacks is refused, since saving

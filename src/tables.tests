@@ -1,4 +1,4 @@
-import ./samples { sample }
+import ./samples { january, sample }
 
 const due_header = "id,mandate,creditor,date,scheme,amount_cents"
 const history_header = "id,mandate,creditor,date,scheme,amount_cents,sequence,status"
@@ -89,5 +89,37 @@ test "results are applied and counted" {
   expect history.next_sequence("m") == :recurring
   expect apply_results("id,outcome\nz,settled\n", edit history) fails BadTable {
     message: "no collection with this id was sent, on line 2",
+  }
+}
+
+const schemes_header = "scheme,first_lead,recurring_lead,max_ahead,max_late"
+
+test "a scheme's numbers are found by name" {
+  text = "max_late,max_ahead,recurring_lead,first_lead,scheme\n365,14,0,5.0,core\n"
+  expect read_schemes(text).get("core")
+    == Scheme { scheme: "core", first_lead: 5, recurring_lead: 0, max_ahead: 14, max_late: 365 }
+}
+
+test "each of them is a whole number from 0 to 365" {
+  var cells: List<Text> = ["core", "5", "2", "14", "10"]
+  column = each(1..=4)
+  cells[column] = each("-1", "366", "5.5", "", "five")
+  expect read_schemes("{schemes_header}\n{cells.join(",")}\n") fails BadTable { .. }
+}
+
+test "a scheme can't be there twice, even with the same numbers" {
+  expect read_schemes("{schemes_header}\ncore,5,2,14,10\ncore,5,2,14,10\n") fails BadTable {
+    message: "the scheme core has a row already, on line 3",
+  }
+}
+
+test "a closed date may be repeated, but has to be a date" {
+  expect read_closed("date\n2027-01-08\n2027-01-01\n\n2027-01-08\n") == [8, 1, 8].map(january)
+  expect read_closed("date\n2027-02-30\n") fails BadTable {
+    message: "date: must be a date, such as 2026-01-02, on line 2",
+  }
+
+  expect read_closed(each("", "2027-01-08\n", "date,name\n")) fails BadTable {
+    message: "the header must have these columns: date",
   }
 }
