@@ -17,7 +17,19 @@ pub table Owner | message: Str {
   held          | "is held with other details, and only its date can change"
 }
 
-pub fn select(history: History, held: Map<Id, Collection>, listed: [Collection]) -> Intake {
+// Lists the held collections too, but for those whose place a listed row takes.
+pub fn with_held(held: Map<Id, Collection>, take listed: List<Collection>) -> List<Collection> {
+  ids = Set.of(listed.map(row => row.id))
+  held.values().filter(collection => not ids.has(collection.id)) + listed
+}
+
+// `dates_move` says that a collection may have been sent with a later date than its own.
+pub fn select(
+  history: History,
+  held: Map<Id, Collection>,
+  listed: [Collection],
+  dates_move: Bool,
+) -> Intake {
   // Nothing that was sent is due again, and nothing is due that wasn't listed.
   claim if succeeds {
     every id, collection in result.due {
@@ -25,11 +37,12 @@ pub fn select(history: History, held: Map<Id, Collection>, listed: [Collection])
     }
   }
 
-  // Everything that's listed is due, or was sent just as it's listed.
+  // Everything that's listed is due, or was sent before.
   claim if succeeds {
     every collection in listed {
       result.due.get(collection.id) == collection
-        or history.records.get(collection.id)?.collection == collection
+        or (history.records.get(collection.id) is some(sent)
+          and was_sent_as(collection, sent.collection, dates_move))
     }
   }
 
@@ -42,7 +55,8 @@ pub fn select(history: History, held: Map<Id, Collection>, listed: [Collection])
   claim if fails {
     any row in listed {
       alters_held(held, row)
-        or (history.records.get(row.id) is some(sent) and sent.collection != row)
+        or (history.records.get(row.id) is some(sent)
+          and not was_sent_as(row, sent.collection, dates_move))
         or any other in listed { other.id == row.id and other != row }
     }
   }
@@ -71,7 +85,7 @@ pub fn select(history: History, held: Map<Id, Collection>, listed: [Collection])
 
     invariant every row in listed[..at] {
       if history.records.get(row.id) is some(sent) {
-        sent.collection == row
+        was_sent_as(row, sent.collection, dates_move)
       } else {
         intake.due.get(row.id) == row
       }
@@ -85,7 +99,10 @@ pub fn select(history: History, held: Map<Id, Collection>, listed: [Collection])
     }
 
     if history.records.get(id) is some(sent) {
-      if sent.collection != collection { fail IdInUse { id, owner: :sent } }
+      was_moved = dates_move
+        and collection.date < sent.collection.date
+        and differ_only_in_date(collection, sent.collection)
+      if sent.collection != collection and not was_moved { fail IdInUse { id, owner: :sent } }
       intake.repeats += 1
     } else if intake.due.get(id) is some(twin) {
       if twin != collection { fail IdInUse { id, owner: :listed } }
@@ -95,13 +112,18 @@ pub fn select(history: History, held: Map<Id, Collection>, listed: [Collection])
     }
 
     prove every row in listed[..at] {
-      if row.id == id { row == collection }
+      if row.id == id { row == collection or history.records.has(id) }
     }
 
     prove not alters_held(held, collection)
   }
 
   intake
+}
+
+pub spec fn was_sent_as(row: Collection, sent: Collection, dates_move: Bool) -> Bool {
+  Collection { ..row, date: sent.date } == sent
+    and if dates_move { row.date <= sent.date } else { row.date == sent.date }
 }
 
 spec fn alters_held(held: Map<Id, Collection>, row: Collection) -> Bool {

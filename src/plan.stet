@@ -56,7 +56,7 @@ pub fn make(
       and identical(made.1, result.history)
   }
 
-  selected = intake.select(history, earlier_held, listed)
+  selected = intake.select(history, earlier_held, listed, dates_move: false)
   prove every collection in listed {
     history.records.has(collection.id) or selected.due.values().count_of(collection) == 1
   } by {
