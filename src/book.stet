@@ -1,7 +1,7 @@
 // A book is the folder that holds all that's kept between commands:
 //
 //     history.csv   every collection that went into a file, and what became of it
-//     held.csv      the collections that wait for a pending first
+//     held.csv      the collections that wait for a pending first, or for a date that works
 //     runs/0001/    the files that one run built for the bank
 //
 // A run has to change all three or none. So it's written to .draft/, and committed by renaming that
@@ -9,12 +9,16 @@
 //
 // The operator may edit the two tables at any time. So beside each new one, NAME.replaces has the
 // fingerprint of the one that it was made from, and it replaces no other.
+//
+// A book may have the bank's calendar too, in schemes.csv and closed.csv, which are only ever read.
 import fnv
 import io
 import json
 import system
+import time
 import ./audit
 import ./bank_file { BankFile }
+import ./calendar { Calendar }
 import ./collection { Collection, Id, Record }
 import ./history { History }
 import ./tables { BadTable }
@@ -109,6 +113,13 @@ pub fn Book.read_held(edit self) -> Map<Id, Collection> {
 
   @as_read["held.csv"] = fingerprint(@held_path())
   if io.exists(@held_path()) { read_table(@held_path(), tables.read_held) } else { Map() }
+}
+
+pub fn Book.read_calendar(self, today: time.Date) -> Calendar {
+  schemes = read_table("{@folder}/schemes.csv", tables.read_schemes)
+  closed_path: Path = "{@folder}/closed.csv"
+  closed = if io.exists(closed_path) { read_table(closed_path, tables.read_closed) } else { [] }
+  Calendar.new(today, schemes, closed)
 }
 
 // Goes by run number, then file name, then the order in the file.

@@ -3,9 +3,11 @@ import cli
 import cores
 import io
 import system
+import time
 import ./audit
 import ./bank_file { TotalTooLarge }
 import ./book { BadFile, EditInTheWay, Missing, NoNextRun }
+import ./calendar { UnknownScheme }
 import ./collection { Collection }
 import ./intake { IdInUse }
 import ./plan
@@ -28,19 +30,22 @@ data Options { command: Command }
 
 type Command =
   | init(book: cli.File)  // start a book, with an empty mandate history
-  | build(book: cli.File, due: DueFiles, Build)  // build the bank's files for the due collections
+  | build(book: cli.File, Build)  // build the bank's files for the due collections
   | results(book: cli.File, file: cli.File)  // take in the bank's results
   | status(book: cli.File)  // list how each mandate's next collection would be marked
   | missing(book: cli.File)  // list the rows that the history needs for what was sent
 
-type DueFiles = List<cli.File> where it.size > 0
-
 data Build {
+  due: List<cli.File>,
+  today: time.Date?,      // go by the bank's calendar on this date, and take up all that's held
   workers: WorkerCount?,  // share the creditors among N workers, and not one for each core
-}
+} where due.size > 0 or today is not none, "a build needs due files, --today or both"
 
 Options is cli.Cli { command as "COMMAND" }
-Build is cli.Cli { workers as "--workers N" }
+
+Build is cli.Cli {
+  due as "DUE", today as "--today DATE", workers as "--workers N"
+}
 
 data HistoryHasForgotten { count: Int, first: Missing }
 
@@ -49,9 +54,14 @@ fn init(folder: Path) -> Text {
   ""
 }
 
-fn build(folder: Path, due_files: [cli.File], worker_count: WorkerCount) -> Text {
+fn build(
+  folder: Path,
+  due_files: [cli.File],
+  today: time.Date?,
+  worker_count: WorkerCount,
+) -> Text {
   // The plan is made from all that the book and the due files hold, and is saved as it is.
-  claim before plan.make(history, held, listed, _) {
+  claim before plan.make(history, held, listed, _, _) {
     (last book.Book.read_history returned in_book and identical(in_book, history))
       and (last book.Book.read_held returned waiting and identical(waiting, held))
       and (last read_due(files) returned rows and identical(files, due_files) and rows == listed)
@@ -67,7 +77,7 @@ fn build(folder: Path, due_files: [cli.File], worker_count: WorkerCount) -> Text
   claim if succeeds { book.Book.save_run returned _ }
 
   // Nothing is planned unless the history remembers every entry of every sent file.
-  claim before plan.make(history, _, _, _) {
+  claim before plan.make(history, _, _, _, _) {
     (last book.Book.sent_files returned paths
         and every path in paths { book.read_sent_file(path) returned _ })
       and every book.read_sent_file(_) returned sent {
@@ -94,12 +104,14 @@ fn build(folder: Path, due_files: [cli.File], worker_count: WorkerCount) -> Text
   missing = opened.find_missing(history)
   if missing.first() is some(first) { fail HistoryHasForgotten { count: missing.size, first } }
 
+  calendar = today.map(date => opened.read_calendar(date))
   earlier_held = opened.read_held()
   listed = read_due(due_files)
-  made = plan.make(history, earlier_held, listed, worker_count)
+  made = plan.make(history, earlier_held, listed, calendar, worker_count)
   opened.save_run(made.history, made.held, made.files)
 
   var report = describe_files(made.files, opened.latest_run())
+  if made.moved > 0 { report.add("moved: {made.moved} to a later date\n") }
   if made.repeats > 0 {
     report.add("skipped: {made.repeats} already sent or listed twice\n")
   }
@@ -108,6 +120,7 @@ fn build(folder: Path, due_files: [cli.File], worker_count: WorkerCount) -> Text
     report.add("held: {made.held.size} in {opened.held_path()}\n")
   }
 
+  for id in made.overdue { report.add("overdue: {id}\n") }
   report
 }
 
@@ -165,7 +178,8 @@ fn list_missing(folder: Path) -> Text {
 fn run(command: Command) -> Text {
   match command {
     :init(folder) => init(folder.path())
-    :build(folder, due, options) => build(folder.path(), due, options.workers else cores.count())
+    :build(folder, options) =>
+      build(folder.path(), options.due, options.today, options.workers else cores.count())
     :results(folder, file) => take_results(folder.path(), file.path())
     :status(folder) => status(folder.path())
     :missing(folder) => list_missing(folder.path())
@@ -205,6 +219,10 @@ fn main() -> u8 {
           + "`sequencer missing` lists the rows to put back",
       )
       IdInUse(clash) => report_error(1, "collection {clash.id} {clash.owner.message}")
+      UnknownScheme(unknown) => report_error(
+        1,
+        "collection {unknown.id} has the scheme {unknown.scheme}, which has no row in schemes.csv",
+      )
       TotalTooLarge(total) => report_error(1, "the total of {total.file_name} is too large")
       EditInTheWay(edited) => report_error(
         2,

@@ -1,26 +1,32 @@
 // Works out all that one build has to save, so that no due collection is lost or sent twice.
+import ./calendar { Calendar }
 import ./collection { Collection, Id }
 import ./history { History }
-import ./intake
+import ./intake { Intake }
+import ./schedule { Schedule }
 import ./workers { BuiltFile, WorkerCount, times_filed }
 
 pub data Plan {
   history: History,        // With the files' collections added as pending.
   held: List<Collection>,  // All that waits, from this run or an earlier one.
   files: List<BuiltFile>,
-  repeats: Int,  // How many rows were left out, as they were sent before or listed twice.
+  repeats: Int,       // How many rows were left out, as they were sent before or listed twice.
+  moved: Int,         // How many entries have a bank date that isn't their own.
+  overdue: List<Id>,  // In the order of `held`.
 }
 
+// With a calendar, what's held is due too, and what goes out has its bank date.
 pub fn make(
   take history: History,
   earlier_held: Map<Id, Collection>,
   take listed: List<Collection>,
+  calendar: Calendar?,
   worker_count: WorkerCount,
 ) -> Plan {
   proved require every id, collection in earlier_held { collection.id == id }
 
   // Whatever is listed was sent before, or else is in one file or is held, and not both.
-  claim if succeeds {
+  claim if succeeds and calendar is none {
     every collection in listed {
       if history.records.get(collection.id) is some(sent) {
         sent.collection == collection
@@ -31,7 +37,7 @@ pub fn make(
   }
 
   // What an earlier run held stays held until it's listed again.
-  claim if succeeds {
+  claim if succeeds and calendar is none {
     every id, collection in earlier_held {
       result.held.has(collection) or any row in listed { row.id == id }
     }
@@ -41,9 +47,11 @@ pub fn make(
   claim if succeeds {
     every collection: Collection {
       if times_filed(result.files, collection) > 0 {
-        listed.has(collection)
+        (calendar is not none or listed.has(collection))
           and not history.records.has(collection.id)
-          and every row in listed { row.id != collection.id or row == collection }
+          and every row in listed {
+            row.id != collection.id or intake.was_sent_as(row, collection, calendar is not none)
+          }
       }
     }
   }
@@ -56,26 +64,47 @@ pub fn make(
       and identical(made.1, result.history)
   }
 
-  selected = intake.select(history, earlier_held, listed, dates_move: false)
+  if calendar is not none { listed = intake.with_held(earlier_held, listed) }
+  Intake { due, held: unlisted, repeats } =
+    intake.select(history, earlier_held, listed, dates_move: calendar is not none)
   prove every collection in listed {
-    history.records.has(collection.id) or selected.due.values().count_of(collection) == 1
+    history.records.has(collection.id) or due.values().count_of(collection) == 1
   } by {
-    counted_once(selected.due, collection)
+    counted_once(due, collection)
   }
 
   spec rows = listed
   _ = take listed  // This is freed before the workers start, when the most memory is in use.
-  (output, updated) = workers.run(history, selected.due.values(), worker_count)
-  spec still_held = selected.held.values()
+  scheduled = if calendar is some(bank) {
+    schedule.make(bank, history, due)
+  } else {
+    Schedule { going: due }
+  }
+
+  (output, updated) = workers.run(history, scheduled.going.values(), worker_count)
+  if calendar is not none and not output.held.is_empty() {
+    panic("the schedule has held all that would be a second first")
+  }
+
+  spec still_held = unlisted.values()
   spec newly_held = output.held
-  held = (selected.held.values() + output.held).sorted_by(each => (each.date, each.id[..]))
+  held = (unlisted.values() + scheduled.held.values() + output.held).sorted_by(
+    each => (each.date, each.id[..])
+  )
   prove every collection in rows {
     held.count_of(collection) == newly_held.count_of(collection)
   } by {
     prove still_held.count_of(collection) == 0
   }
 
-  Plan { history: updated, held, files: output.files, repeats: selected.repeats }
+  Plan {
+    history: updated,
+    held,
+    files: output.files,
+    repeats,
+    moved: scheduled.moved,
+    overdue: held.filter(each => scheduled.overdue.has(each.id)).map(each => each.id),
+  }
 }
 
 proof fn counted_once(by_id: Map<Id, Collection>, collection: Collection) {

@@ -12,9 +12,10 @@ pub data Schedule {
 
 // A mandate's first is chosen here, since it goes by own dates, and the workers see only the bank
 // dates. Those can be in another order, as each scheme has its own leads.
-pub fn make(calendar: Calendar, history: History, due: Map<Id, Collection>) -> Schedule {
+pub fn make(calendar: Calendar, history: History, take due: Map<Id, Collection>) -> Schedule {
   var schedule = Schedule {}, has_first = Set<Id>()
   var by_date = due.values()
+  _ = take due
   by_date.sort_by(collection => collection.date)
   for collection in take by_date {
     mark = history.next_sequence(collection.mandate)
