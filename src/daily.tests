@@ -1,6 +1,10 @@
 // These tests run `build --today` on a simulated machine.
+import file_details
+import sim
+import system
 import server/scenarios {
-  CommandResult, main_host, read_file, remove_file, run_command, write_file,
+  CommandResult, check_all_or_nothing, check_concurrent, main_host, read_file, remove_file,
+  run_command, write_file,
 }
 import ./main
 
@@ -154,6 +158,158 @@ test "a scheme with no row is named, even if its collection would only be held" 
       daily_build,
       1,
       "collection di-1 has the scheme b2b, which has no row in schemes.csv",
+    )
+  })
+}
+
+test "what was sent needs no row for its scheme, whether it's listed or held" with scenarios {
+  with_book(() => {
+    write_file("book/history.csv", history.replace("core", "old"))
+    write_file("book/held.csv", "{due_header}cy-0,cy,gym,2026-12-10,old,900\n")
+    write_file("due.csv", "{due_header}cy-0,cy,gym,2026-12-11,old,900\n")
+    expect run_command(each(daily_build, "build book --today 2027-01-07"))
+      == printed("no new files\nskipped: 1 already sent or listed twice\n")
+    expect read_file("book/held.csv") == due_header
+  })
+}
+
+test "a bad table stops the build, even if nothing is due" with scenarios {
+  (name, contents, message) = each(
+    ("schemes.csv", "{schemes}b2b,1,0,366,5\n", "max_ahead: must be 0 to 365, on line 3"),
+    ("schemes.csv", "{schemes}core,1,0,14,5\n", "the scheme core has a row already, on line 3"),
+    ("closed.csv", "date\n26/03/2027\n", "date: must be a date, such as 2026-01-02, on line 2"),
+  )
+  with_book(() => {
+    write_file("book/{name}", contents)
+    expect_stopped(each(daily_build, "build book --today 2027-01-07"), 1, "book/{name}: {message}")
+  })
+}
+
+test "schemes.csv has to be there, but the check against runs/ comes first" with scenarios {
+  with_book(() => {
+    expect run_command(daily_build).exit_code == 0
+    remove_file("book/schemes.csv")
+    expect_stopped(daily_build, 2, "book/schemes.csv: no such file or folder")
+    write_file("book/history.csv", history)
+    expect_stopped(
+      daily_build,
+      1,
+      "history.csv lacks or misstates 4 sent entries, starting with cy-2 in "
+        + "book/runs/0001/2027-01-11_core_gym.json. `sequencer missing` lists the rows to put back",
+    )
+  })
+}
+
+test "a closed.csv that can't be read isn't taken for none" with scenarios {
+  with_book(() => {
+    main_host().run_function(() => {
+      file_details.make_symlink(system.any_path("moved.csv"), "book/closed.csv") catch e {
+        panic("{e}")
+      }
+    })
+
+    expect_stopped(daily_build, 2, "book/closed.csv: no such file or folder")
+    write_file("book/moved.csv", "date\n")
+    main_host().edit_disk((edit disk) => disk.denied = ["book/closed.csv", "book/moved.csv"])
+    expect_stopped(daily_build, 2, "book/closed.csv: access is denied")
+  })
+}
+
+test "a build needs due files or a real date" with scenarios {
+  with_book(() => {
+    expect_stopped("build book", 2, "a build needs due files, --today or both (see --help)")
+    expect_stopped(
+      "build book due.csv --today {each("2027-02-30", "today")}",
+      2,
+      "--today must be a date, such as 2026-01-02 (see --help)",
+    )
+  })
+}
+
+test "collections that move into one file are refused if its total is too large" with scenarios {
+  with_book(() => {
+    write_file("due.csv", "{due}cy-4,cy,gym,2027-01-10,core,{Int.max_value()}\n")
+    expect_stopped(daily_build, 1, "the total of 2027-01-11_core_gym.json is too large")
+  })
+}
+
+test "without --today, the tables aren't read, and no date moves" with scenarios {
+  with_book(() => {
+    for name in ["schemes.csv", "closed.csv"] { write_file("book/{name}", "not a table") }
+    write_file("book/held.csv", "{due_header}cy-1,cy,gym,2027-01-11,core,900\n")
+    write_file("due.csv", "{due_header}cy-2,cy,gym,2027-01-09,b2b,100\n")
+    expect run_command("build book due.csv") == printed("""
+      book/runs/0001/2027-01-09_b2b_gym.json: 0 first, 1 recurring, 100 cents
+      held: 1 in book/held.csv
+
+      """)
+    write_file("due.csv", "{due_header}cy-2,cy,gym,2027-01-08,b2b,100\n")
+    expect_stopped(
+      "build book due.csv",
+      1,
+      "collection cy-2 was sent with other details, and a new attempt needs a new id",
+    )
+  })
+}
+
+// Holds one collection that will be moved, and one that will be overdue.
+fn hold_two() {
+  write_file(
+    "book/held.csv",
+    "{due_header}cy-8,cy,gym,2026-12-01,core,5\ncy-9,cy,gym,2027-01-05,core,7\n",
+  )
+}
+
+test "whatever fails, a daily build is saved whole or not at all" with scenarios {
+  set_time_limit(300s)
+  with_book(() => {
+    hold_two()
+    check_all_or_nothing(daily_build, reads: ["status book", "missing book"])
+  })
+}
+
+const most_file_operations = 260  // More than a build here makes.
+
+test "wherever it's killed, running it again leaves the book as one build would" with scenarios {
+  set_time_limit(120s)
+  operation = each(1..=most_file_operations)
+  with_book(() => {
+    hold_two()
+    for name in ["history.csv", "held.csv", "schemes.csv"] {
+      write_file("calm/{name}", read_file("book/{name}") else panic("the book has lost a file"))
+    }
+
+    expect run_command(daily_build.replace("book", "calm")).exit_code == 0
+    (_, killed) = sim.pause_at_file_operation(
+      operation,
+      1m,
+      () => run_command(daily_build),
+      caller => sim.kill(caller),
+    )
+    if operation == most_file_operations { expect killed is none }
+
+    again = run_command(daily_build)
+    expect again.exit_code == 0 and again.stdout.ends_with("overdue: cy-8\n")
+    expect files_in("book/") == files_in("calm/")
+  })
+}
+
+fn files_in(folder: Str) -> Map<Text, List<u8>> {
+  var found = Map<Text, List<u8>>()
+  for path, contents in main_host().edit_disk(disk => disk.files) {
+    if path.strip_prefix(folder) is some(inside) { found[inside] = contents }
+  }
+
+  found
+}
+
+test "two builds at once act as if one ran after the other" with scenarios {
+  set_time_limit(120s)
+  with_book(() => {
+    hold_two()
+    check_concurrent(
+      daily_build,
+      each(daily_build, "build book --today 2027-01-08", "build book book/held.csv"),
     )
   })
 }
