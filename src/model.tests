@@ -2,6 +2,7 @@
 // with a plain model of the spec. The model calls none of the program's code.
 import json
 import random
+import time
 import server/scenarios { CommandResult, main_host, read_file, run_command, write_file }
 import ./main
 
@@ -11,21 +12,31 @@ type Answer = settled | returned | rejected
 type Amount = Int where 1 <= it <= 100_000
 type Workers = Int where 1 <= it <= 3
 
-table Day | date: Str {
-  usual   | "2027-01-11"
-  next    | "2027-01-12"
-  late    | "2027-01-28"
-  last    | "2027-01-31"
-  past    | "1999-12-30"
-  leap    | "2028-02-29"
-  far     | "9999-12-01"
+// In a build by the calendar, a day is counted from today.
+table Day | date: Str    | from_today: Int {
+  usual   | "2027-01-11" | 3
+  next    | "2027-01-12" | 4
+  late    | "2027-01-28" | 8
+  last    | "2027-01-31" | 13
+  past    | "1999-12-30" | -6
+  leap    | "2028-02-29" | 0
+  far     | "9999-12-01" | 19
 }
 
-data Debit { customer: Customer, creditor: Creditor, day: Day, is_b2b: Bool, cents: Amount }
+fn Day.on(self, today: time.Date?) -> time.Date {
+  if today is some(date) { return plus(date, @from_today) }
+  time.Date.parse(@date) else panic("each day has a date")
+}
+
+fn plus(date: time.Date, days: Int) -> time.Date {
+  date.plus_days(days) else panic("no test goes past the year 9999")
+}
+
+data Debit { customer: Customer, creditor: Creditor, is_b2b: Bool, cents: Amount }
 
 // A row of a due file. A number picks one of the earlier collections, counted back from the last.
 type Row =
-  | new(Debit)
+  | new(Debit, Day)
   | held_again(u8, Day?)  // With a day, it's moved there.
   | sent_again(u8)
   | listed_twice(u8)
@@ -37,7 +48,7 @@ type Rows = List<Row> where it.size <= 8
 type Answers = List<(u8, Answer)> where it.size <= 6
 type Rounds = List<Round> where it.size <= 4
 
-data Listed { id: Text, debit: Debit }
+data Listed { id: Text, debit: Debit, date: time.Date }
 data Sent { listed: Listed, is_first: Bool, answers: List<Answer> = [] }
 
 // `run_files` has the contents of each file that a build has reported, by its path. `filed` has
@@ -57,14 +68,14 @@ data Filed { id: Text, mandate: Text, sequence: Text, cents: Int, file: Text, pa
 const due_header = "id,mandate,creditor,date,scheme,amount_cents"
 const history_header = "{due_header},sequence,status"
 
-fn Debit.file(self) -> Text { "{@day.date}_{@scheme()}_{@creditor}.json" }
+fn Listed.file(self) -> Text { "{@date}_{@debit.scheme()}_{@debit.creditor}.json" }
 
 fn Debit.scheme(self) -> Text {
   if @is_b2b { "b2b" } else { "core" }
 }
 
 fn Listed.line(self) -> Text {
-  "{@id},{@debit.customer},{@debit.creditor},{@debit.day.date},{@debit.scheme()},{@debit.cents}"
+  "{@id},{@debit.customer},{@debit.creditor},{@date},{@debit.scheme()},{@debit.cents}"
 }
 
 fn Sent.status(self) -> Text {
@@ -121,15 +132,13 @@ fn read_filed(report: Str, edit model: Model) -> List<Filed> {
   filed
 }
 
-fn list_rows(number: Int, rows: Rows, model: Model) -> List<Listed> {
+fn list_rows(number: Int, rows: Rows, model: Model, today: time.Date? = none) -> List<Listed> {
   var listed = List<Listed>()
   for index, row in rows {
     each_row: Listed? = match row {
-      :new(debit) => Listed { id: "c{number}-{index}", debit }
-      :held_again(back, day) => counted_back(model.held, back).map(was => Listed {
-        id: was.id,
-        debit: Debit { ..was.debit, day: day else was.debit.day },
-      })
+      :new(debit, day) => Listed { id: "c{number}-{index}", debit, date: day.on(today) }
+      :held_again(back, day) => counted_back(model.held, back)
+        .map(was => Listed { ..was, date: day?.on(today) else was.date })
       :sent_again(back) => counted_back(model.sent, back)?.listed
       :listed_twice(back) => counted_back(listed, back)
     }
@@ -181,10 +190,8 @@ fn play_build(number: Int, round: Round, edit model: Model) {
 
       is_first = next == "first"
       expect entry.sequence == next
-      expect entry.cents == each.debit.cents and entry.file == each.debit.file()
-      if is_first {
-        expect own_due.all(other => other.debit.day.date >= each.debit.day.date)
-      }
+      expect entry.cents == each.debit.cents and entry.file == each.file()
+      if is_first { expect own_due.all(other => other.date >= each.date) }
 
       model.sent.push(Sent { listed: each, is_first })
     }
@@ -270,13 +277,15 @@ fn busy_round(edit rng: random.Rng) -> Round {
     1 => Row.held_again(u8(rng.below(256)), pick(edit rng, Day.all))
     2 => Row.sent_again(u8(rng.below(256)))
     3 => Row.listed_twice(u8(rng.below(256)))
-    else => Row.new(Debit {
-      customer: pick(edit rng, Customer.all),
-      creditor: pick(edit rng, Creditor.all),
-      day: pick(edit rng, days),
-      is_b2b: rng.below(2) == 0,
-      cents: 1 + rng.below(100_000),
-    })
+    else => Row.new(
+      Debit {
+        customer: pick(edit rng, Customer.all),
+        creditor: pick(edit rng, Creditor.all),
+        is_b2b: rng.below(2) == 0,
+        cents: 1 + rng.below(100_000),
+      },
+      pick(edit rng, days),
+    )
   })
 
   answers = List.filled_by(rng.below(3), _ => (u8(rng.below(8)), pick(edit rng, Answer.all)))
@@ -288,6 +297,185 @@ test "a busy fortnight agrees with the model too" with scenarios {
   set_time_limit(120s)
   var rng = random.new(each(0..10))
   play(List.filled_by(14, _ => busy_round(edit rng)), _ => {})
+}
+
+type Lead = Int where 0 <= it <= 6
+type Limit = Int where 0 <= it <= 20
+type ClosedDays = List<Limit> where it.size <= 6  // These are counted from today.
+
+data Terms { first_lead: Lead, recurring_lead: Lead, max_ahead: Limit, max_late: Limit }
+
+// A day's round, some days after the last. One in a while is built without the calendar.
+data Morning {
+  days_on: Lead,
+  closed: ClosedDays,
+  core: Terms,
+  b2b: Terms,
+  round: Round,
+  is_plain: Bool,
+}
+
+type Mornings = List<Morning> where it.size <= 4
+
+fn Terms.cells(self) -> Text { "{@first_lead},{@recurring_lead},{@max_ahead},{@max_late}" }
+
+fn open_day_from(start: time.Date, closed: [time.Date]) -> time.Date {
+  var date = start
+  while date.weekday() > 5 or closed.has(date) { date = plus(date, 1) }
+  date
+}
+
+fn bank_date(own: time.Date, lead: Int, today: time.Date, closed: [time.Date]) -> time.Date {
+  var date = open_day_from(today, closed)
+  for _ in 0..lead { date = open_day_from(plus(date, 1), closed) }
+  if own > date { open_day_from(own, closed) } else { date }
+}
+
+// What a build by the calendar should do.
+data Expected {
+  sent: List<Sent> = [],
+  held: List<Listed> = [],
+  overdue: List<Listed> = [],
+  moved: Int = 0,
+}
+
+fn Morning.expected(self, today: time.Date, due: [Listed], model: Model) -> Expected {
+  closed = @closed.map(days => plus(today, days))
+  var expected = Expected {}
+  for customer in Customer.all {
+    next = model.next_for(customer)
+    var ready = List<(Listed, time.Date)>()
+    for each in due.filter(each => each.debit.customer == customer and next != "held") {
+      terms = if each.debit.is_b2b { @b2b } else { @core }
+      lead = if next == "first" { terms.first_lead } else { terms.recurring_lead }
+      date = bank_date(each.date, lead, today, closed)
+      if time.days_between(each.date, date) > terms.max_late {
+        expected.overdue.push(each)
+      } else if time.days_between(today, date) <= terms.max_ahead {
+        ready.push((each, date))
+      }
+    }
+
+    if next == "first" and ready.min_by(each => each.0.date) is some(first) { ready = [first] }
+    for (each, date) in ready {
+      expected.sent.push(Sent { listed: Listed { ..each, date }, is_first: next == "first" })
+      if date != each.date { expected.moved += 1 }
+    }
+  }
+
+  expected.held = due.filter(each => not expected.sent.any(sent => sent.listed.id == each.id))
+  expected.overdue.sort_by(each => (each.date, each.id[..]))
+  expected
+}
+
+fn play_daily_build(number: Int, morning: Morning, today: time.Date, edit model: Model) {
+  listed = list_rows(number, morning.round.rows, model, today)
+  write_file("due.csv", "{due_header}\n" + listed.map(each => "{each.line()}\n").join(""))
+  write_file(
+    "book/closed.csv",
+    "date\n" + morning.closed.map(days => "{plus(today, days)}\n").join(""),
+  )
+  write_file(
+    "book/schemes.csv",
+    "scheme,first_lead,recurring_lead,max_ahead,max_late\n"
+      + "core,{morning.core.cells()}\nb2b,{morning.b2b.cells()}\n",
+  )
+  command = "build book due.csv --today {today} --workers {morning.round.workers}"
+  build = run_command(command)
+  if listed.any(a => listed.any(b => a.id == b.id and a != b)) {
+    expect build.exit_code == 1
+    return
+  }
+
+  var due = model.held.filter(held => not listed.any(each => each.id == held.id)), skipped = 0
+  due.sort_by(each => (each.date, each.id[..]))
+  for each in listed {
+    is_repeat = due.has(each) or model.sent.any(sent => sent.listed.id == each.id)
+    if is_repeat { skipped += 1 } else { due.push(each) }
+  }
+
+  expected = morning.expected(today, due, model)
+  var ending = List<Text>()
+  if expected.moved > 0 { ending.push("moved: {expected.moved} to a later date") }
+  if skipped > 0 {
+    ending.push("skipped: {skipped} already sent or listed twice")
+  }
+
+  if expected.held.size > 0 { ending.push("held: {expected.held.size} in book/held.csv") }
+  for each in expected.overdue { ending.push("overdue: {each.id}") }
+
+  expect build.exit_code == 0
+  file_count = Set.of(expected.sent.map(sent => sent.listed.file())).size
+  expect build.stdout.lines()[max(file_count, 1)..].map(line => "{line}") == ending
+  filed = read_filed(build.stdout, edit model)
+  expect filed
+      .map(entry => (entry.id, entry.file, entry.mandate, entry.sequence == "first", entry.cents))
+      .sorted()
+    == expected.sent
+      .map(
+        sent => (
+          sent.listed.id,
+          sent.listed.file(),
+          "{sent.listed.debit.customer}",
+          sent.is_first,
+          Int(sent.listed.debit.cents),
+        )
+      )
+      .sorted()
+
+  model.filed.extend(filed)
+  model.sent.extend(expected.sent)
+  model.held = expected.held
+  expect_book_agrees(model)
+
+  again = run_command(command)
+  expect again.exit_code == 0 and again.stdout.starts_with("no new files")
+}
+
+fn play_mornings(mornings: [Morning]) {
+  scenarios.run(main.main, autostart: false, () => {
+    expect run_command("init book").exit_code == 0
+    var model = Model {}, today = time.Date { year: 2026, month: 12, day: 21 }
+    for number, morning in mornings {
+      today = plus(today, morning.days_on)
+      if morning.is_plain {
+        play_build(number, morning.round, edit model)
+      } else {
+        play_daily_build(number, morning, today, edit model)
+      }
+
+      play_results(morning.round.answers, edit model.sent)
+      expect_book_agrees(model)
+    }
+  })
+}
+
+test "builds by the calendar agree with a plain model of the ticket" (mornings: Mornings)
+    with scenarios {
+  set_time_limit(120s)
+  play_mornings(mornings)
+}
+
+fn any_terms(edit rng: random.Rng) -> Terms {
+  Terms {
+    first_lead: rng.below(7),
+    recurring_lead: rng.below(7),
+    max_ahead: rng.below(21),
+    max_late: rng.below(21),
+  }
+}
+
+test "so does a busy month of them" with scenarios {
+  set_time_limit(120s)
+  var rng = random.new(each(0..20))
+  play_mornings(List.filled_by(12, _ => Morning {
+    days_on: rng.below(7),
+    closed: List.filled_by(rng.below(7), _ => rng.below(21)),
+    core: any_terms(edit rng),
+    b2b: any_terms(edit rng),
+    round: busy_round(edit rng),
+    is_plain: rng.below(6) == 0,
+  }))
 }
 
 // The columns that a sent file has too, in history.csv's order.
