@@ -19,8 +19,20 @@ pub table Owner | message: Str {
 
 // Lists the held collections too, but for those whose place a listed row takes.
 pub fn with_held(held: Map<Id, Collection>, take listed: List<Collection>) -> List<Collection> {
+  proved require every id, collection in held { collection.id == id }
+  claim every collection: Collection { result.has(collection) == is_due(held, listed, collection) }
+
   ids = Set.of(listed.map(row => row.id))
   held.values().filter(collection => not ids.has(collection.id)) + listed
+}
+
+pub spec fn is_due(
+  held: Map<Id, Collection>,
+  listed: [Collection],
+  collection: Collection,
+) -> Bool {
+  listed.has(collection)
+    or (held.get(collection.id) == collection and every row in listed { row.id != collection.id })
 }
 
 // `dates_move` says that a collection may have been sent with a later date than its own.

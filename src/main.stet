@@ -67,6 +67,17 @@ fn build(
       and (last read_due(files) returned rows and identical(files, due_files) and rows == listed)
   }
 
+  // It goes by the book's calendar just when there's a date.
+  claim before plan.make(_, _, _, calendar, _) {
+    if today is some(date) {
+      calendar is some(bank)
+        and last book.Book.read_calendar(_, date) returned kept
+        and identical(kept, bank)
+    } else {
+      calendar is none and book.Book.read_calendar never called
+    }
+  }
+
   claim before book.Book.save_run(_, history, held, files) {
     last plan.make returned made
       and identical(history, made.history)

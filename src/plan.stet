@@ -2,8 +2,8 @@
 import ./calendar { Calendar }
 import ./collection { Collection, Id }
 import ./history { History }
-import ./intake { Intake }
-import ./schedule { Schedule }
+import ./intake { Intake, is_due }
+import ./schedule { Schedule, is_dated }
 import ./workers { BuiltFile, WorkerCount, times_filed }
 
 pub data Plan {
@@ -44,15 +44,68 @@ pub fn make(
   }
 
   // Nobody is charged for what wasn't listed, or twice under one id.
+  claim if succeeds and calendar is none {
+    every collection: Collection {
+      if times_filed(result.files, collection) > 0 {
+        listed.has(collection)
+          and every row in listed { row.id != collection.id or row == collection }
+      }
+    }
+  }
+
   claim if succeeds {
     every collection: Collection {
       if times_filed(result.files, collection) > 0 {
-        (calendar is not none or listed.has(collection))
+        times_filed(result.files, collection) == 1
           and not history.records.has(collection.id)
-          and every row in listed {
-            row.id != collection.id or intake.was_sent_as(row, collection, calendar is not none)
+          and (every own in result.held { own.id != collection.id })
+          and every other: Collection {
+            other.id != collection.id
+              or other == collection
+              or times_filed(result.files, other) == 0
           }
       }
+    }
+  }
+
+  // With a calendar, whatever is listed or held was sent before, or is held as it is, or is filed
+  // with its bank date.
+  claim if succeeds and calendar is some(bank) {
+    every own: Collection {
+      if is_due(earlier_held, listed, own) {
+        if history.records.get(own.id) is some(sent) {
+          intake.was_sent_as(own, sent.collection, true)
+        } else {
+          result.held.count_of(own) == 1 or any dated: Collection {
+            times_filed(result.files, dated) == 1 and is_dated(bank, history, own, dated)
+          }
+        }
+      }
+    }
+  }
+
+  // Nothing else is filed.
+  claim if succeeds and calendar is some(bank) {
+    every dated: Collection {
+      times_filed(result.files, dated) == 0 or any own: Collection {
+        is_due(earlier_held, listed, own) and is_dated(bank, history, own, dated)
+      }
+    }
+  }
+
+  // The schedule says why a collection is held, and all that it lets go is filed.
+  claim if succeeds and calendar is not none {
+    last schedule.make returned made
+      and every _, dated in made.going { times_filed(result.files, dated) == 1 }
+  }
+
+  // Just the held collections that are overdue are named.
+  claim if succeeds {
+    every id: Id {
+      result.overdue.has(id)
+        == (calendar is some(bank) and any own in result.held {
+          own.id == id and bank.is_overdue(own, history.next_sequence(own.mandate))
+        })
     }
   }
 
@@ -64,17 +117,18 @@ pub fn make(
       and identical(made.1, result.history)
   }
 
-  if calendar is not none { listed = intake.with_held(earlier_held, listed) }
-  Intake { due, held: unlisted, repeats } =
-    intake.select(history, earlier_held, listed, dates_move: calendar is not none)
-  prove every collection in listed {
-    history.records.has(collection.id) or due.values().count_of(collection) == 1
-  } by {
-    counted_once(due, collection)
+  spec given = listed
+  rows = if calendar is none { listed } else { intake.with_held(earlier_held, listed) }
+  prove every own: Collection {
+    rows.has(own)
+      == if calendar is none { given.has(own) } else { is_due(earlier_held, given, own) }
   }
 
-  spec rows = listed
-  _ = take listed  // This is freed before the workers start, when the most memory is in use.
+  Intake { due, held: unlisted, repeats } =
+    intake.select(history, earlier_held, rows, dates_move: calendar is not none)
+  prove calendar is none or unlisted.is_empty()
+
+  _ = take rows  // This is freed before the workers start, when the most memory is in use.
   scheduled = if calendar is some(bank) {
     schedule.make(bank, history, due)
   } else {
@@ -86,25 +140,48 @@ pub fn make(
     panic("the schedule has held all that would be a second first")
   }
 
-  spec still_held = unlisted.values()
+  prove every collection: Collection {
+    times_filed(output.files, collection) + output.held.count_of(collection)
+      == Int(scheduled.going.get(collection.id) == collection)
+  } by {
+    counted_once(scheduled.going, collection)
+  }
+
+  prove every own in output.held {
+    scheduled.going.get(own.id) == own and times_filed(output.files, own) == 0
+  }
+
   spec newly_held = output.held
   held = (unlisted.values() + scheduled.held.values() + output.held).sorted_by(
     each => (each.date, each.id[..])
   )
-  prove every collection in rows {
-    held.count_of(collection) == newly_held.count_of(collection)
+  prove every collection: Collection {
+    held.count_of(collection)
+      == newly_held.count_of(collection)
+        + Int(unlisted.get(collection.id) == collection)
+        + Int(scheduled.held.get(collection.id) == collection)
   } by {
-    prove still_held.count_of(collection) == 0
+    counted_once(unlisted, collection)
+    counted_once(scheduled.held, collection)
   }
 
-  Plan {
-    history: updated,
-    held,
-    files: output.files,
-    repeats,
-    moved: scheduled.moved,
-    overdue: held.filter(each => scheduled.overdue.has(each.id)).map(each => each.id),
+  prove every own in held {
+    newly_held.has(own) or unlisted.get(own.id) == own or scheduled.held.get(own.id) == own
   }
+
+  prove every own in held { not scheduled.going.has(own.id) or newly_held.has(own) }
+  prove every _, own in scheduled.held { held.has(own) }
+  prove calendar is none or every own in held { scheduled.held.get(own.id) == own }
+
+  overdue = held.map(each => each.id).filter(id => scheduled.overdue.has(id))
+  prove every own in held { held.map(each => each.id).has(own.id) }
+  prove every id in scheduled.overdue {
+    scheduled.held.get(id) is some(own) and own.id == id and held.has(own)
+  }
+
+  prove every id: Id { overdue.has(id) == scheduled.overdue.has(id) }
+
+  Plan { history: updated, held, files: output.files, repeats, moved: scheduled.moved, overdue }
 }
 
 proof fn counted_once(by_id: Map<Id, Collection>, collection: Collection) {
