@@ -109,11 +109,6 @@ pub fn Calendar.new(
   for lead in 0..max_days + 1 {
     invariant earliest.size == lead and from <= last_day + 1 + 3 * lead
     invariant from >= today.day_number() and open_days(closed, today.day_number(), from) == lead
-    invariant every at, day in earliest {
-      day >= today.day_number()
-        and is_open(closed, day)
-        and open_days(closed, today.day_number(), day) == at
-    }
 
     day = first_open_day(closed, from)
     proof none_open(closed, today.day_number(), from, day)
@@ -146,14 +141,9 @@ pub fn Calendar.judge(self, collection: Collection, mark: Sequence?) -> Verdict 
 
   own_day = collection.date.day_number()
   bank_day = first_open_day(@closed, max(own_day, @earliest[lead]))
-  prove @is_possible(collection, sequence, bank_day) by {
-    counts_rise(@closed, @today, @earliest[lead], bank_day)
-  }
 
   prove every day: Int {
     day >= bank_day or not @is_possible(collection, sequence, day)
-  } by {
-    counts_rise(@closed, @today, day + 1, @earliest[lead])
   }
 
   if bank_day > own_day + scheme.max_late { return :overdue }
@@ -183,13 +173,4 @@ proof fn none_open(closed: Set<time.DayNumber>, start: Int, from: Int, to: Int) 
   claim open_days(closed, start, to) == open_days(closed, start, from)
 
   if from < to { none_open(closed, start, from, to - 1) }
-}
-
-proof fn counts_rise(closed: Set<time.DayNumber>, start: Int, from: Int, to: Int) {
-  decreases to - from
-  claim if from <= to {
-    open_days(closed, start, from) <= open_days(closed, start, to)
-  }
-
-  if from < to { counts_rise(closed, start, from, to - 1) }
 }

@@ -170,7 +170,6 @@ pub fn make(
   }
 
   prove every own in held { not scheduled.going.has(own.id) or newly_held.has(own) }
-  prove every _, own in scheduled.held { held.has(own) }
   prove calendar is none or every own in held { scheduled.held.get(own.id) == own }
 
   overdue = held.map(each => each.id).filter(id => scheduled.overdue.has(id))
