@@ -45,8 +45,9 @@ mandates, and each gets its own first. The book is a folder:
   there. A file has `creditor`, `date`, `scheme`, `count`, `control_total_cents` and `entries`, each
   with its `id`, `mandate`, `sequence` and `amount_cents`. It's runs/, and not the reports, that
   shows what there is to send, since a build can be killed just before its report.
-- **held.csv** has the collections that wait for a pending first. They go out only when you give
-  them to a later `build`, so first move on any date that has passed. Delete a row to drop it.
+- **held.csv** has the collections that wait for a pending first, or for a date that works. A build
+  with `--today` takes them all up. Without it, they go out only when you give them to a later
+  `build`, so first move on any date that has passed. Delete a row to drop it.
 - **history.csv** has a due file's columns, and `sequence` (`first` or `recurring`) and `status`
   (`pending` or an outcome). If you already collect on some mandates, add their past collections
   before the first build, or they'll be marked first.
@@ -58,7 +59,69 @@ before you edit the book, or it may stop and ask you to make the edit again.
 
 Each command reads the whole history into memory. Building a million collections takes about 5 s
 and 1.3 GB, and most of that time goes to the CSV files, which more workers don't speed up. Checking
-a million entries in runs/ adds about 1 s, or 3 s if they're spread over 200,000 files.
+a million entries in runs/ adds about 1 s, or 3 s if they're spread over 200,000 files. With
+`--today`, a build takes about a fifth longer.
+
+## The daily routine
+`build BOOK [DUE...] --today DATE` goes by the bank's calendar, which you keep in two more tables in
+the book. Only `--today` reads them, and nothing writes them.
+
+```sh
+sequencer init daily
+cat > daily/schemes.csv <<END
+scheme,first_lead,recurring_lead,max_ahead,max_late
+core,5,2,14,10
+END
+printf 'date\n2027-03-26\n2027-03-29\n' > daily/closed.csv
+```
+
+Each number is whole, from 0 to 365. The leads are in open days, and the two limits in calendar
+days. closed.csv is optional, and the bank is *open* on every Monday to Friday that isn't in it.
+
+Each morning:
+1. Give any results from the bank to `results`.
+2. Run `build` with `--today "$(date +%F)"`, and any new due files. What's held is due again anyway.
+3. Send the new folder in runs/.
+4. For each `overdue` line, list that collection with a date that works, or delete it from held.csv.
+
+```sh
+sequencer build daily due.csv --today 2027-01-07
+# daily/runs/0001/2027-01-14_core_gym.json: 2 first, 0 recurring, 5000 cents
+# moved: 2 to a later date
+# held: 1 in daily/held.csv
+
+sequencer results daily results.csv
+# results: 2 new, 0 already known
+sequencer build daily --today 2027-01-22
+# no new files, and the latest are in daily/runs/0001
+# held: 1 in daily/held.csv
+# overdue: bo-2
+
+printf 'id,mandate,creditor,date,scheme,amount_cents\nbo-2,bo,pool,2027-02-01,core,700\n' > new.csv
+sequencer build daily new.csv --today 2027-01-22
+# daily/runs/0002/2027-02-01_core_pool.json: 1 first, 0 recurring, 700 cents
+```
+
+Files reach the bank on the first open day on or after today. A collection's *bank date* is the
+earliest open day that's on or after its own date, and at least its lead after the files reach the
+bank. Its lead is its scheme's, for the mark that it would get as its mandate stood when the build
+began. The first of these rows that fits says what becomes of it:
+
+| If | The collection is |
+|-|-|
+| its mandate was waiting for a pending first | held |
+| its bank date is more than `max_late` days after its own | held, and reported as `overdue` |
+| its bank date is more than `max_ahead` days after today | held for a later build |
+| its mandate is recurring | sent as recurring |
+| it has the earliest own date of those that are left on its mandate | sent as first |
+| none of those | held |
+
+What's sent has its bank date, in its file and in history.csv, and what's held keeps its own. So
+with `--today`, a row that differs from what was sent only by an earlier date is skipped as already
+sent. `moved` counts the entries whose bank date isn't their own, and `held` counts all of held.csv.
+
+A bad row in either table exits with 1, as does a scheme that's there twice, or a listed or held
+collection that hasn't been sent and whose scheme has no row. A missing schemes.csv exits with 2.
 
 ## If the history forgets what was sent
 That can happen when an older history.csv is put back, or a spreadsheet saves the id `001` as `1`.
@@ -97,12 +160,28 @@ in runs/, and end at the calls that write the book.
   collection's status. A collection only becomes settled when the bank says so, and a returned or
   rejected one never does.
 
-**A build**
+**A build without `--today`**
 - Each collection in the due files was sent before with the same details, or else is in exactly one
-  file or is held, and not both. A file has it with its own mandate, creditor, date, scheme and
-  amount. Nothing goes into a file that wasn't listed, or whose id is in the history.
-- A held collection stays held until it's listed again, and then only its date can differ. An id is
-  refused only if it belongs to another collection.
+  file or is held. A file has it with its own mandate, creditor, date, scheme and amount. Nothing
+  goes into a file that wasn't listed.
+- A held collection stays held until it's listed again.
+
+**A build with `--today`**
+- Each collection that's listed or held was sent before with the same details and no earlier date,
+  or else is in exactly one file with only its date changed, or is held with its own. Nothing else
+  goes into a file.
+- Each entry has its bank date: the earliest open day that isn't before its own date, and gives the
+  lead for how its mandate stood when the build began. That date is within both limits. It's only
+  tested that the workers then give it the mark that its lead was for.
+- A collection that could go out is held only if another on its mandate goes as the first, and has
+  an own date that's no later. At most one goes out on a mandate that isn't recurring.
+- The collections that are found overdue are just the held ones that have no bank date within
+  `max_late`, and whose mandate wasn't waiting.
+
+**Every build**
+- No id goes into two entries, or is both filed and held, or is filed if it's in the history.
+- When a held collection is listed, only its date can differ. An id is refused only if it belongs to
+  another collection.
 - Each entry has the mark that the workers' shared history gave it, and a collection is held only if
   that gave it none. The workers add just the files' entries to that history, once each, with the
   same marks and amounts, and it's read back after they've all finished. A proof can't look inside
@@ -130,6 +209,8 @@ in runs/, and end at the calls that write the book.
 - That exactly one of the workers gets a mandate's first, that its earliest collection does, and
   that the saved history agrees with the files. This is tried in simulated races, against a plain
   model, and on real cores.
+- That a build with `--today` can be repeated, even after a crash, and isn't refused.
+- The `moved` count, the order of the `overdue` lines, and who wins a tie for a first.
 - That a creditor gets one file for each date and scheme, and how it's named.
 - That the history, the held list and the files are saved together or not at all, through kills,
   power cuts and disk failures, that earlier runs are left alone, and that commands on one book take
@@ -137,9 +218,9 @@ in runs/, and end at the calls that write the book.
 - Which files count as sent, the number and order of the missing entries, what `missing` prints, and
   that the repair restores the book.
 - That the check never refuses a book that only this program has changed, even after a crash.
-- That an edit by hand isn't saved over, anywhere in either table, that the history's permissions
-  are kept, that a command names the run that it finishes for another, and that `init` takes over no
-  part of a book.
+- That an edit by hand isn't saved over, anywhere in history.csv or held.csv, that the history's
+  permissions are kept, that a command names the run that it finishes for another, and that `init`
+  takes over no part of a book.
 - That a build is refused for its total only if a file's total is too large.
 - That `results` takes in and saves all of a file's results or none, and what `status` lists.
 - Reading and writing CSV, which rows are refused, the reports, and whether a failure exits with 1
@@ -149,6 +230,8 @@ in runs/, and end at the calls that write the book.
 - The ids, dates and amounts in every input, as it's read, and that history.csv has no repeated id
   or second pending first.
 - That no worker adds either of those to the history. The build would panic, and save nothing.
+- That with `--today` the workers hold nothing that was given a bank date, with the same panic.
+- The rows of schemes.csv and closed.csv, as they're read, and that no scheme is there twice.
 - Each sent file's form, count and control total, as it's read.
 - That a table wasn't edited between being read and being replaced. The command fails with 2.
 - That no two files of a run have one name on the disk. The build fails with 2, and commits nothing.
