@@ -1,10 +1,7 @@
 # Notes
 
 ## Open questions
-1. Should an overdue collection stay held even if its own date comes to work again? That can happen
-   when its mandate turns recurring and so has a shorter lead, or when the calendar's tables are
-   edited. For now each build judges it afresh, so it then goes out, still within `max_late`.
-   Keeping it held would take a new column in held.csv.
+None.
 
 ## Rules that must always hold
 1. No mandate ever has two pending firsts, however many workers or commands run at once.
@@ -26,6 +23,10 @@
 11. With `--today`, every entry is dated on an open day, with the lead for the mark that it really
     has, within `max_ahead` and `max_late`, and never before its own date.
 12. Running the same build again, even after a crash, isn't refused.
+13. A correction changes only the status of the collections that it lists. Their details and marks,
+    held.csv and runs/ stay as they were.
+14. All of a file's corrections are saved or none, even after a crash, and giving the same file
+    again changes nothing.
 
 ## Other rules
 - If a first is returned after a recurring collection has settled, the mandate stays recurring.
@@ -47,6 +48,8 @@
   takes that date on trust, and never reads the clock.
 - A collection that's past both limits is overdue, even if its own date is still far ahead. So with
   a `max_late` of 0 or 1, any that's dated on a Saturday is.
+- Each build judges "overdue" afresh. So a collection goes out if its own date comes to work again,
+  as when its mandate turns recurring and has a shorter lead, or the calendar's tables are edited.
 - A collection whose bank date would be after 9999-12-31 is held, or is overdue by the usual rule.
 - A number in schemes.csv may be written as `5.0`, but not as `5.5`.
 - With `--today`, schemes.csv is needed even if nothing is due. A closed.csv that can't be read
@@ -63,6 +66,11 @@
 - A held collection can be listed with another date. To change anything else, edit held.csv.
 - A result may be repeated, and a return stands even if its settlement is reported later. A result
   is refused if its id is unknown, or if it makes a collection both rejected and not.
+- `correct` refuses a file that would leave a mandate with two pending firsts (rule 1). It goes by
+  the statuses after the whole file, so one file can answer a first and make another pending.
+- A refused correction names one id, even if several are at fault. For two pending firsts, that's
+  one that the file would make pending.
+- The book doesn't record that a status was corrected, so `results` treats it as any other.
 - A run's number is one more than the highest in runs/, of the names that are just digits and fit in
   a signed 64-bit number. A build with no files takes no number.
 - A folder in runs/ is numbered if its name is such a number, so `7` and `0007` both hold run 7.
@@ -71,8 +79,8 @@
 - A link in place of a numbered folder or a sent file is followed. If it leads nowhere, or out of
   the folder that it's in, it counts as one that can't be read.
 - An entry that's in two sent files is counted and listed once for each.
-- `missing` refuses a history.csv that the other commands would, such as one with a repeated id or
-  two pending firsts on a mandate.
+- `missing` and `correct` refuse a history.csv that the other commands would, such as one with a
+  repeated id or two pending firsts on a mandate.
 - A file is named DATE_SCHEME_CREDITOR.json, with `_` and unusual characters percent-encoded. A name
   of more than 255 bytes is cut short, and ends with `+` and a hash of the whole.
 - On a disk that ignores case, a build fails if two of its files' names differ only in case, as with
