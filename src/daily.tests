@@ -151,6 +151,29 @@ test "an overdue collection is named, and held until it's listed with a date tha
   })
 }
 
+test "an overdue collection goes out if its own date comes to work again" with scenarios {
+  (path, contents, marks, date) = each(
+    (
+      "book/history.csv",
+      "{history}bo-0,bo,gym,2026-12-11,core,5,first,settled\n",
+      "0 first, 1",
+      11,
+    ),
+    ("book/schemes.csv", schemes.replace("14,10", "14,11"), "1 first, 0", 14),
+  )
+  with_book(() => {
+    write_file("book/held.csv", "{due_header}bo-1,bo,gym,2027-01-03,core,1200\n")
+    expect run_command("build book --today 2027-01-07")
+      == printed("no new files\nheld: 1 in book/held.csv\noverdue: bo-1\n")
+    write_file(path, contents)
+    expect run_command("build book --today 2027-01-07") == printed("""
+      book/runs/0001/2027-01-{date}_core_gym.json: {marks} recurring, 1200 cents
+      moved: 1 to a later date
+
+      """)
+  })
+}
+
 test "a scheme with no row is named, even if its collection would only be held" with scenarios {
   with_book(() => {
     write_file("book/held.csv", "{due_header}di-1,di,gym,2027-06-01,b2b,40000\n")
