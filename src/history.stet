@@ -1,5 +1,5 @@
 // The mandate history: every collection that was ever sent, and what it means for the next one.
-import ./collection { Id, Outcome, Record, Sequence, status_after }
+import ./collection { Id, Outcome, Record, Sequence, Status, status_after }
 
 pub type History {
   pub readonly records: Map<Id, Record> = Map(),  // By collection id, oldest first.
@@ -43,6 +43,17 @@ pub table Conflict | message: Str {
   second_first     | "this mandate has a pending first already"
   unknown_id       | "no collection with this id was sent"
   contradiction    | "this result contradicts an earlier one"
+}
+
+// The status that a collection should have, whatever it has now.
+pub data Correction { id: Id, status: Status }
+
+pub data BadCorrection { id: Id, fault: Fault }
+
+pub table Fault | message: Str {
+  never_sent    | "was never sent"
+  two_outcomes  | "is listed with two different outcomes"
+  second_first  | "would be a second pending first on its mandate"
 }
 
 pub fn History.new() -> History {
@@ -108,10 +119,62 @@ pub fn History.report(edit self, id: Id, outcome: Outcome) -> Bool {
   status = status_after(was.status, outcome) else fail Conflict.contradiction
   if status == was.status { return false }
 
+  @change_status(was, status)
+  true
+}
+
+// Returns how many collections now have another status. After a failure the history has only some
+// of the corrections, and shouldn't be saved.
+pub fn History.correct(edit self, corrections: [Correction]) -> Int {
+  statuses = statuses_by_id(corrections)
+  var changed = 0
+
+  // Answers go in before any are withdrawn, as one may free its mandate for another pending first.
+  for id, status in statuses {
+    if status is not :pending and @correct_one(id, status) { changed += 1 }
+  }
+
+  for id, status in statuses {
+    if status is :pending and @correct_one(id, status) { changed += 1 }
+  }
+
+  changed
+}
+
+fn statuses_by_id(corrections: [Correction]) -> Map<Id, Status> {
+  var statuses = Map<Id, Status>()
+  for correction in corrections {
+    Correction { id, status } = correction
+    if statuses.get_or_insert(id, status) != status {
+      fail BadCorrection { id, fault: :two_outcomes }
+    }
+  }
+
+  statuses
+}
+
+// Returns whether the collection had another status.
+fn History.correct_one(edit self, id: Id, status: Status) -> Bool {
+  was = copy (@records.get(id) else fail BadCorrection { id, fault: :never_sent })
+  if status == was.status { return false }
+  if was.sequence is :first and status is :pending and @awaiting_first.has(was.collection.mandate) {
+    fail BadCorrection { id, fault: :second_first }
+  }
+
+  @change_status(was, status)
+  true
+}
+
+fn History.change_status(edit self, was: Record, status: Status) {
+  proved require @records.get(was.collection.id) == was
+  proved require not (was.sequence is :first
+    and status is :pending
+    and @awaiting_first.has(was.collection.mandate))
+
   mandate = was.collection.mandate
   if was.sequence is :first and was.status is :pending { @awaiting_first.swap_remove(mandate) }
+  if was.sequence is :first and status is :pending { @awaiting_first.add(mandate) }
   if was.status is :settled { @settled_counts[mandate] -= 1 }
   if status is :settled { @settled_counts.increment(mandate) }
-  @records[id] = Record { ..was, status }
-  true
+  @records[was.collection.id] = Record { ..was, status }
 }

@@ -1,4 +1,3 @@
-import ./collection { Status }
 import ./samples { sample }
 
 // Returns a history of the mandate m, whose collections are c0, c1 and so on.
@@ -65,4 +64,60 @@ test "a result that can't be right is refused" {
   var history = history_of([(:first, :rejected)])
   expect history.report("c0", :settled) fails Conflict.contradiction
   expect history.report("c9", :settled) fails Conflict.unknown_id
+}
+
+// Each row is the number of a collection in `history_of`, and its new status.
+fn corrections_of(rows: [(Int, Status)]) -> List<Correction> {
+  rows.map(((index, status)) => Correction { id: "c{index}", status })
+}
+
+test "a correction leaves the history as if the collection had always had that status" {
+  (sequence, was, status) = (each(Sequence.all), each(Status.all), each(Status.all))
+  var history = history_of([(sequence, was)])
+  expect history.correct(corrections_of([(0, status), (0, status)])) == Int(status != was)
+  expect history.records == history_of([(sequence, status)]).records
+  expect history.next_sequence("m") == next_after([(sequence, status)])
+}
+
+test "a correction for an id that was never sent is refused" {
+  var history = history_of([(:first, :pending)])
+  expect history.correct(corrections_of([(9, each(Status.all))])) fails BadCorrection {
+    id: "c9",
+    fault: :never_sent,
+  }
+}
+
+test "two outcomes for one id are refused, even if it has one of them already" {
+  var history = history_of([(:first, each(Status.all)), (:recurring, :pending)])
+  expect history.correct(corrections_of([
+    (0, :settled),
+    (1, :settled),
+    (0, :returned),
+  ])) fails BadCorrection { id: "c0", fault: :two_outcomes }
+}
+
+test "an answer can't be withdrawn from a first while another is pending" {
+  var history =
+    history_of([(:first, :returned), (:first, :pending), (:recurring, each(Status.all))])
+  rows = corrections_of([(0, :pending), (1, :pending)])
+  expect history.correct(each(rows, rows.reversed(), copy rows[..1])) fails BadCorrection {
+    id: "c0",
+    fault: :second_first,
+  }
+}
+
+test "nor from two firsts at once" {
+  var history = history_of([(:first, :returned), (:first, :settled)])
+  expect history.correct(corrections_of([(0, :pending), (1, :pending)])) fails BadCorrection {
+    fault: :second_first,
+    ..,
+  }
+}
+
+test "but it can if the other is answered, earlier or later in the list" {
+  var history = history_of([(:first, :returned), (:first, :pending)])
+  rows = corrections_of([(0, :pending), (1, :rejected)])
+  expect history.correct(each(rows, rows.reversed())) == 2
+  expect history.records == history_of([(:first, :pending), (:first, :rejected)]).records
+  expect history.next_sequence("m") is none
 }
