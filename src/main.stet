@@ -32,6 +32,7 @@ type Command =
   | init(book: cli.File)  // start a book, with an empty mandate history
   | build(book: cli.File, Build)  // build the bank's files for the due collections
   | results(book: cli.File, file: cli.File)  // take in the bank's results
+  | correct(book: cli.File, file: cli.File)  // put right the results that were entered wrongly
   | status(book: cli.File)  // list how each mandate's next collection would be marked
   | missing(book: cli.File)  // list the rows that the history needs for what was sent
 
@@ -173,6 +174,18 @@ fn take_results(folder: Path, results: Path) -> Text {
   "results: {counts.new} new, {counts.known} already known\n"
 }
 
+fn correct(folder: Path, file: Path) -> Text {
+  var opened = book.open(folder)
+  var history = opened.read_history()
+  corrections = book.read_table(file, tables.read_corrections)
+  changed = history.correct(corrections) catch bad {
+    fail BadFile { path: file, message: "collection {bad.id} {bad.fault.message}" }
+  }
+
+  opened.save_history(history)
+  "corrected: {changed} changed, {corrections.size - changed} already right\n"
+}
+
 fn status(folder: Path) -> Text {
   var opened = book.open(folder)
   tables.write_mandates(opened.read_history())
@@ -192,6 +205,7 @@ fn run(command: Command) -> Text {
     :build(folder, options) =>
       build(folder.path(), options.due, options.today, options.workers else cores.count())
     :results(folder, file) => take_results(folder.path(), file.path())
+    :correct(folder, file) => correct(folder.path(), file.path())
     :status(folder) => status(folder.path())
     :missing(folder) => list_missing(folder.path())
   }

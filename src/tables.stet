@@ -1,19 +1,21 @@
-// Reads and writes the CSV files: collections, the mandate history, the bank's results and its
-// calendar.
+// Reads and writes the CSV files: collections, the mandate history, the bank's results,
+// corrections to those, and the bank's calendar.
 import csv
 import format { Flat }
 import time
 import ./calendar { Scheme }
 import ./collection { Collection, Id, Outcome, Record, Sequence, Status }
-import ./history { Conflict, History }
+import ./history { Conflict, Correction, History }
 
 data HistoryRow { collection: Flat<Collection>, sequence: Sequence, status: Status }
 data ResultRow { id: Id, outcome: Outcome }
+data CorrectionRow { id: Id, outcome: Status }
 data ClosedRow { date: time.Date }
 data MandateRow { mandate: Id, next: Text, pending: Int }
 
 HistoryRow is csv.Csv { is_saved = true }
 ResultRow is csv.Csv
+CorrectionRow is csv.Csv
 ClosedRow is csv.Csv
 MandateRow is csv.Csv
 
@@ -103,6 +105,15 @@ pub fn apply_results(text: Str, edit history: History) -> ResultCounts {
   })
 
   counts
+}
+
+pub fn read_corrections(text: Str) -> List<Correction> {
+  var corrections = List<Correction>()
+  each_row<CorrectionRow>(text, (row, _) => {
+    corrections.push(Correction { id: row.id, status: row.outcome })
+  })
+
+  corrections
 }
 
 pub fn read_schemes(text: Str) -> Map<Id, Scheme> {
