@@ -1,5 +1,8 @@
 // These tests run `correct` on a simulated machine.
-import server/scenarios { CommandResult, main_host, read_file, run_command, write_file }
+import server/scenarios {
+  CommandResult, check_all_or_nothing, check_concurrent, main_host, read_file, run_command,
+  write_file,
+}
 import ./main
 
 const history_header = "id,mandate,creditor,date,scheme,amount_cents,sequence,status\n"
@@ -173,5 +176,33 @@ test "held.csv and runs/ are neither checked nor changed" with scenarios {
     expected["book/history.csv"] = copy corrected.bytes
     expect run_command(correct) == printed("corrected: 4 changed, 2 already right\n")
     expect all_files() == expected
+  })
+}
+
+test "whatever fails, all of the corrections are saved or none, and nothing goes missing"
+    with scenarios {
+  set_time_limit(120s)
+  with_book(() => {
+    write_file(
+      "ed.csv",
+      "id,mandate,creditor,date,scheme,amount_cents\ned-1,ed,gym,2027-01-12,core,5\n",
+    )
+    expect run_command("build book ed.csv").exit_code == 0
+    write_file("fix.csv", "{fix}ed-1,settled\n")
+
+    // Each correction is on a mandate of its own, and shows in its line of `status`.
+    check_all_or_nothing(correct, reads: ["status book", "missing book"])
+    expect run_command("missing book") == printed(history_header)
+  })
+}
+
+// Whichever of the build and the correction comes second mustn't give Cy another pending first.
+test "a correction and another command at once act as if one ran after the other" with scenarios {
+  set_time_limit(120s)
+  other = each("build book due.csv", "results book other.csv", "correct book other.csv")
+  (first, second) = each((correct, other), (other, correct))
+  with_book(() => {
+    write_file("other.csv", "id,outcome\nbo-1,returned\n")
+    check_concurrent(first, second)
   })
 }

@@ -83,8 +83,13 @@ test "a folder without a history isn't taken for an empty book" with scenarios {
 }
 
 test "nothing is removed from a folder that isn't a book, or added to it" with scenarios {
-  command =
-    each("status other", "missing other", "build other due.csv", "results other results.csv")
+  command = each(
+    "status other",
+    "missing other",
+    "build other due.csv",
+    "results other results.csv",
+    "correct other results.csv",
+  )
   with_book(() => {
     write_file("other/.draft/novel.txt", "chapter 1")
     write_file("other/.committed/history.csv", history)
@@ -527,6 +532,7 @@ test "a lost report exits with 3, and the work is done" with scenarios {
   (command, saved_row) = each(
     ("build book due.csv", "cy-1,cy,gym,2027-01-11,core,1999,first,pending"),
     ("results book results.csv", "bo-1,bo,gym,2027-01-04,core,2500,first,returned"),
+    ("correct book results.csv", "bo-1,bo,gym,2027-01-04,core,2500,first,returned"),
   )
   with_book(() => {
     process = start_command(command, has_piped_output: true)
@@ -706,8 +712,11 @@ fn expect_edit_is_kept(command: Str, input: Str, path: Str, make_edit: fn()) {
 }
 
 test "an edit by hand isn't undone by a command that read the book before it" with scenarios {
-  (command, input) =
-    each(("build book due.csv", "due.csv"), ("results book results.csv", "results.csv"))
+  (command, input) = each(
+    ("build book due.csv", "due.csv"),
+    ("results book results.csv", "results.csv"),
+    ("correct book results.csv", "results.csv"),
+  )
   with_book(
     () => expect_edit_is_kept(command, input, "book/history.csv", () => HandEdit.add_past.make())
   )
@@ -761,6 +770,7 @@ test "wherever a build is killed, a command that adds to runs/ names the folder"
     "status book",
     "missing book",
     "results book results.csv",
+    "correct book results.csv",
     "build book one.csv",
     "build book typo.csv",
   )
