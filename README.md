@@ -130,15 +130,17 @@ directly inside the numbered folders of runs/. An entry is *missing* unless hist
 with the same mandate, creditor, date, scheme, amount and sequence, in any status. Rows that are in
 no sent file are fine.
 
-While any entry is missing, `build` exits with 1 and saves nothing. `results` and `status` don't
-check, so they still work. To repair the book:
+While any entry is missing, `build` exits with 1 and saves nothing. `results`, `correct` and
+`status` don't check, so they still work. To repair the book:
 
 1. Run `sequencer missing book`. It prints the header and a `pending` row for each missing entry, by
    run number, then file name, then order in the file. It exits with 0 whether or not there are any.
 2. Put the rows in history.csv, replacing any with the same id. A row that's listed twice was filed
    twice, and goes in once. If an id itself was changed, delete the row that has the wrong one.
-3. Where that leaves a mandate two pending firsts, enter the bank's outcome for the earlier by hand.
-4. Give the bank's results again, with `sequencer results`.
+3. Where that leaves a mandate two pending firsts, the bank has answered one, usually the earlier.
+   Enter its outcome by hand, since no command reads such a history.
+4. Give the bank's results again, with `sequencer results`, but leave out any collection that you've
+   corrected. Then give those their right statuses, with `sequencer correct`.
 
 If two sent files disagree about one id, no row matches both, so move one of them out of the book. A
 sent file that isn't a valid bank file, or whose count or control total is wrong, stops `build` and

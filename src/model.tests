@@ -1,5 +1,5 @@
-// Plays generated days of collections and results through the real main, and compares the book
-// with a plain model of the spec. The model calls none of the program's code.
+// Plays generated days of collections, results and corrections through the real main, and compares
+// the book with a plain model of the spec. The model calls none of the program's code.
 import json
 import random
 import time
@@ -41,15 +41,23 @@ type Row =
   | sent_again(u8)
   | listed_twice(u8)
 
-// Each answer is for one of the collections sent so far, counted back from the last.
-data Round { rows: Rows, workers: Workers, answers: Answers }
+// Each answer or correction is for one of the collections sent so far, counted back from the last.
+data Round { rows: Rows, workers: Workers, answers: Answers, corrections: Corrections }
 
 type Rows = List<Row> where it.size <= 8
 type Answers = List<(u8, Answer)> where it.size <= 6
+type Corrections = List<(u8, Answer?)> where it.size <= 6  // With no answer, it's `pending`.
 type Rounds = List<Round> where it.size <= 4
 
 data Listed { id: Text, debit: Debit, date: time.Date }
-data Sent { listed: Listed, is_first: Bool, answers: List<Answer> = [] }
+
+// A correction replaces all of the answers that came before it.
+data Sent {
+  listed: Listed,
+  is_first: Bool,
+  answers: List<Answer> = [],
+  was_corrected: Bool = false,
+}
 
 // `run_files` has the contents of each file that a build has reported, by its path. `filed` has
 // those files' entries in order, and `backups` has history.csv as it was before each command.
@@ -218,6 +226,48 @@ fn play_results(answers: Answers, edit sent: List<Sent>) {
   if not is_contradictory { sent = answered }
 }
 
+fn play_corrections(corrections: Corrections, edit sent: List<Sent>) {
+  if sent.is_empty() { return }
+  var corrected = copy sent, rows = List<(Text, Text)>()
+  for (back, answer) in corrections {
+    edit target = corrected[sent.size - 1 - Int(back) % sent.size]
+    target.answers = if answer is some(given) { [given] } else { [] }
+    target.was_corrected = true
+    rows.push((target.listed.id, target.status()))
+  }
+
+  var at_fault = rows.filter(a => rows.any(b => a.0 == b.0 and a.1 != b.1)).map(row => row.0)
+  for customer in Customer.all {
+    waiting = corrected.filter(
+      each => each.listed.debit.customer == customer
+        and each.is_first
+        and each.status() == "pending"
+    )
+    if waiting.size > 1 {
+      at_fault.append(
+        waiting
+          .filter(each => not sent.any(was => was.line() == each.line()))
+          .map(each => each.listed.id)
+      )
+    }
+  }
+
+  write_file("fix.csv", "id,outcome\n" + rows.map(((id, status)) => "{id},{status}\n").join(""))
+  run = run_command("correct book fix.csv")
+  if not at_fault.is_empty() {
+    expect run.exit_code == 1 and run.stdout == ""
+    expect at_fault.any(id => run.stderr.contains(" {id} "))
+    return
+  }
+
+  changed = corrected.count(each => not sent.any(was => was.line() == each.line()))
+  expect run == CommandResult {
+    stdout: "corrected: {changed} changed, {rows.size - changed} already right\n",
+  }
+
+  sent = corrected
+}
+
 fn sorted_rows(path: Str) -> List<Text> {
   contents = read_file(path) else panic("the book has lost a file")
   contents.lines()[1..].map(row => "{row}").sorted()
@@ -257,6 +307,9 @@ fn play(rounds: [Round], afterwards: fn(Model)) {
       model.backups.push(saved_history())
       play_results(round.answers, edit model.sent)
       expect_book_agrees(model)
+      model.backups.push(saved_history())
+      play_corrections(round.corrections, edit model.sent)
+      expect_book_agrees(model)
     }
 
     afterwards(model)
@@ -269,6 +322,10 @@ test "the files agree with a plain model of the spec" (rounds: Rounds) with scen
 }
 
 fn pick<T: Copy + Owned>(edit rng: random.Rng, items: [T]) -> T { items[rng.below(items.size)] }
+
+fn any_correction(edit rng: random.Rng) -> Answer? {
+  if rng.below(2) == 0 { none } else { pick(edit rng, Answer.all) }
+}
 
 fn busy_round(edit rng: random.Rng) -> Round {
   days = [pick(edit rng, Day.all), pick(edit rng, Day.all)]
@@ -289,7 +346,8 @@ fn busy_round(edit rng: random.Rng) -> Round {
   })
 
   answers = List.filled_by(rng.below(3), _ => (u8(rng.below(8)), pick(edit rng, Answer.all)))
-  Round { rows, workers: 1 + rng.below(3), answers }
+  corrections = List.filled_by(rng.below(4), _ => (u8(rng.below(8)), any_correction(edit rng)))
+  Round { rows, workers: 1 + rng.below(3), answers, corrections }
 }
 
 // Generated rounds are few and short, so they seldom keep a collection held for long.
@@ -446,6 +504,8 @@ fn play_mornings(mornings: [Morning]) {
 
       play_results(morning.round.answers, edit model.sent)
       expect_book_agrees(model)
+      play_corrections(morning.round.corrections, edit model.sent)
+      expect_book_agrees(model)
     }
   })
 }
@@ -554,17 +614,25 @@ fn repair(listed: [Str], model: Model) {
   for customer in Customer.all {
     firsts =
       model.sent_for(customer).filter(sent => rows[sent.listed.id].ends_with(",first,pending"))
+    left_pending = firsts.find_where(first => first.status() == "pending") else (firsts.size - 1)
     for at, first in firsts {
-      if at < firsts.size - 1 { rows[first.listed.id] = first.line() }
+      if at != left_pending { rows[first.listed.id] = first.line() }
     }
   }
 
   write_file("book/history.csv", "{history_header}\n" + rows.map((_, row) => "{row}\n").join(""))
   expect run_command("missing book") == CommandResult { stdout: "{history_header}\n" }
 
-  results = model.sent.flat_map(sent => sent.answers.map(answer => "{sent.listed.id},{answer}\n"))
+  results = model.sent
+    .filter(sent => not sent.was_corrected)
+    .flat_map(sent => sent.answers.map(answer => "{sent.listed.id},{answer}\n"))
   write_file("results.csv", "id,outcome\n" + results.join(""))
   expect run_command("results book results.csv").exit_code == 0
+
+  fixes =
+    model.sent.filter(sent => sent.was_corrected).map(sent => "{sent.listed.id},{sent.status()}\n")
+  write_file("fix.csv", "id,outcome\n" + fixes.join(""))
+  expect run_command("correct book fix.csv").exit_code == 0
 }
 
 fn play_loss(loss: Loss, model: Model) {
