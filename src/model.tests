@@ -357,6 +357,30 @@ test "a busy fortnight agrees with the model too" with scenarios {
   play(List.filled_by(14, _ => busy_round(edit rng)), _ => {})
 }
 
+// Even busy rounds seldom have one file answer a first and withdraw the answer to another.
+test "so do many corrections to a mandate that has had three firsts" with scenarios {
+  set_time_limit(120s)
+  var rng = random.new(each(0..4))
+  debit = Debit { customer: :ann, creditor: :gym, is_b2b: false, cents: 5 }
+  attempt = Round {
+    rows: [:new(debit, :usual)],
+    workers: 1,
+    answers: [(0, :returned)],
+    corrections: [],
+  }
+
+  play([attempt, attempt, attempt], played => {
+    var model = played
+    for _ in 0..100 {
+      play_corrections(
+        List.filled_by(3, _ => (u8(rng.below(3)), any_correction(edit rng))),
+        edit model.sent,
+      )
+      expect_book_agrees(model)
+    }
+  })
+}
+
 type Lead = Int where 0 <= it <= 6
 type Limit = Int where 0 <= it <= 20
 type ClosedDays = List<Limit> where it.size <= 6  // These are counted from today.
