@@ -88,3 +88,25 @@ expect_equal "the results again" "$("$PROGRAM" results book results.csv)" \
   "results: $((mandates / 2)) new, $((mandates / 2)) already known"
 expect_equal "after the repair" "$("$PROGRAM" build book due.csv | head -n 1)" \
   "no new files, and the latest are in book/runs/0003"
+
+# The bank withdraws its returns. Each of those mandates has had another first since, so that's
+# refused until the same file answers those too.
+awk -F, -v OFS=, 'NR == 1 { print } $2 == "returned" { print $1, "pending" }' results.csv > fix.csv
+others() { cut -d, -f1-7 book/history.csv; cat book/held.csv book/runs/*/*; }
+others > before
+cp book/history.csv uncorrected
+code=0
+"$PROGRAM" correct book fix.csv > report 2> refusal || code=$?
+expect_equal "two pending firsts" "$code $(grep -c 'second pending first' refusal)" "1 1"
+cmp book/history.csv uncorrected
+
+entries 0002 | awk '$3 == "first" { print $1 ",rejected" }' >> fix.csv
+expect_equal corrections "$("$PROGRAM" correct book fix.csv)" \
+  "corrected: $mandates changed, 0 already right"
+expect_equal "the corrections again" "$("$PROGRAM" correct book fix.csv)" \
+  "corrected: 0 changed, $mandates already right"
+expect_equal "the rows that changed" \
+  "$(grep -vxFf uncorrected book/history.csv | cut -d, -f1,8 | sort | cksum)" \
+  "$(tail -n +2 fix.csv | sort | cksum)"
+others | cmp - before
+expect_equal "the mode after corrections" "$(ls -l book/history.csv | cut -c1-10)" -rw-------
