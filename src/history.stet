@@ -126,22 +126,112 @@ pub fn History.report(edit self, id: Id, outcome: Outcome) -> Bool {
 // Returns how many collections now have another status. After a failure the history has only some
 // of the corrections, and shouldn't be saved.
 pub fn History.correct(edit self, corrections: [Correction]) -> Int {
+  claim if succeeds { @corrects(old self, corrections) }
+
+  // It's only refused for a fault that the whole list has, in whatever order.
+  claim if fails BadCorrection { id, fault } { has_fault(old @records, corrections, id, fault) }
+
+  // So giving the same corrections again changes nothing.
+  spec is_all_right = every each in corrections {
+    (old @records).get(each.id)?.status == each.status
+  }
+
+  claim if is_all_right { succeeds and result == 0 and identical(self, old self) }
+
   statuses = statuses_by_id(corrections)
   var changed = 0
 
   // Answers go in before any are withdrawn, as one may free its mandate for another pending first.
   for id, status in statuses {
+    invariant every each: Id {
+      is_done = statuses.get(each) != :pending and not _rest.has(each)
+      @has_taken(old self, each, if is_done { statuses.get(each) } else { none })
+    }
+
+    invariant if is_all_right { changed == 0 and identical(self, old self) }
+
     if status is not :pending and @correct_one(id, status) { changed += 1 }
   }
 
   for id, status in statuses {
+    invariant every each: Id {
+      is_done = statuses.get(each) != :pending or not _rest.has(each)
+      @has_taken(old self, each, if is_done { statuses.get(each) } else { none })
+    }
+
+    invariant if is_all_right { changed == 0 and identical(self, old self) }
+
     if status is :pending and @correct_one(id, status) { changed += 1 }
   }
 
   changed
 }
 
+// Each listed collection has its new status, and nothing else differs.
+pub spec fn History.corrects(self, before: History, corrections: [Correction]) -> Bool {
+  (every each in corrections {
+    before.records.get(each.id) is some(was)
+      and @records.get(each.id) == Record { ..was, status: each.status }
+  })
+    and every id: Id {
+      is_listed(corrections, id) or @records.get(id) == before.records.get(id)
+    }
+}
+
+// The collection has the new status if there is one, and is otherwise as it was.
+spec fn History.has_taken(self, before: History, id: Id, new_status: Status?) -> Bool {
+  status = new_status else return @records.get(id) == before.records.get(id)
+  before.records.get(id) is some(was) and @records.get(id) == Record { ..was, status }
+}
+
+spec fn is_listed(corrections: [Correction], id: Id) -> Bool {
+  any each in corrections { each.id == id }
+}
+
+spec fn has_fault(
+  records: Map<Id, Record>,
+  corrections: [Correction],
+  id: Id,
+  fault: Fault,
+) -> Bool {
+  is_listed(corrections, id) and match fault {
+    :never_sent => not records.has(id)
+    :two_outcomes => has_two_outcomes(corrections, id)
+    :second_first => records.get(id) is some(one)
+      and would_be_pending_first(one, corrections)
+      and any other_id, other in records {
+        other_id != id
+          and other.collection.mandate == one.collection.mandate
+          and would_be_pending_first(other, corrections)
+      }
+  }
+}
+
+spec fn has_two_outcomes(corrections: [Correction], id: Id) -> Bool {
+  any one in corrections {
+    one.id == id and any other in corrections { other.id == id and other.status != one.status }
+  }
+}
+
+spec fn would_be_pending_first(record: Record, corrections: [Correction]) -> Bool {
+  record.sequence is :first
+    and if is_listed(corrections, record.collection.id) {
+      corrections.has(Correction { id: record.collection.id, status: :pending })
+    } else {
+      record.status is :pending
+    }
+}
+
 fn statuses_by_id(corrections: [Correction]) -> Map<Id, Status> {
+  claim if fails BadCorrection { id, fault } {
+    fault is :two_outcomes and has_two_outcomes(corrections, id)
+  }
+
+  claim if succeeds {
+    (every each in corrections { result.get(each.id) == each.status })
+      and every id, status in result { corrections.has(Correction { id, status }) }
+  }
+
   var statuses = Map<Id, Status>()
   for correction in corrections {
     Correction { id, status } = correction
@@ -155,6 +245,32 @@ fn statuses_by_id(corrections: [Correction]) -> Map<Id, Status> {
 
 // Returns whether the collection had another status.
 fn History.correct_one(edit self, id: Id, status: Status) -> Bool {
+  claim if succeeds {
+    @has_taken(old self, id, status) and result == ((old @records).get(id)?.status != status)
+  }
+
+  claim if fails or not result { identical(self, old self) }
+  claim every other: Id {
+    other == id or @records.get(other) == (old @records).get(other)
+  }
+
+  claim if fails BadCorrection { id: named, fault } {
+    named == id
+      and if @records.get(id) is some(was) {
+        fault is :second_first
+          and was.sequence is :first
+          and status is :pending
+          and was.status != status
+          and any _, other in @records {
+            other.collection.mandate == was.collection.mandate
+              and other.sequence is :first
+              and other.status is :pending
+          }
+      } else {
+        fault is :never_sent
+      }
+  }
+
   was = copy (@records.get(id) else fail BadCorrection { id, fault: :never_sent })
   if status == was.status { return false }
   if was.sequence is :first and status is :pending and @awaiting_first.has(was.collection.mandate) {

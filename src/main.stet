@@ -175,6 +175,16 @@ fn take_results(folder: Path, results: Path) -> Text {
 }
 
 fn correct(folder: Path, file: Path) -> Text {
+  // What's saved is the book's history with all of the file's corrections, and no other change.
+  claim before book.Book.save_history(_, saved) {
+    last book.Book.read_history returned in_book
+      and last tables.read_corrections returned listed
+      and saved.corrects(in_book, listed)
+  }
+
+  claim if succeeds { book.Book.save_history returned _ }
+  claim never uses files except [files.read, book.open, book.Book.save_history]
+
   var opened = book.open(folder)
   var history = opened.read_history()
   corrections = book.read_table(file, tables.read_corrections)
