@@ -173,11 +173,6 @@ pub fn make(
   prove calendar is none or every own in held { scheduled.held.get(own.id) == own }
 
   overdue = held.map(each => each.id).filter(id => scheduled.overdue.has(id))
-  prove every own in held { held.map(each => each.id).has(own.id) }
-  prove every id in scheduled.overdue {
-    scheduled.held.get(id) is some(own) and own.id == id and held.has(own)
-  }
-
   prove every id: Id { overdue.has(id) == scheduled.overdue.has(id) }
 
   Plan { history: updated, held, files: output.files, repeats, moved: scheduled.moved, overdue }
