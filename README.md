@@ -60,7 +60,7 @@ before you edit the book, or it may stop and ask you to make the edit again.
 Each command reads the whole history into memory. Building a million collections takes about 5 s
 and 1.3 GB, and most of that time goes to the CSV files, which more workers don't speed up. Checking
 a million entries in runs/ adds about 1 s, or 3 s if they're spread over 200,000 files. With
-`--today`, a build takes about a fifth longer.
+`--today`, a build takes about a fifth longer. A million corrections take about 4 s and 0.6 GB.
 
 ## The daily routine
 `build BOOK [DUE...] --today DATE` goes by the bank's calendar, which you keep in two more tables in
@@ -123,6 +123,33 @@ sent. `moved` counts the entries whose bank date isn't their own, and `held` cou
 A bad row in either table exits with 1, as does a scheme that's there twice, or a listed or held
 collection that hasn't been sent and whose scheme has no row. A missing schemes.csv exits with 2.
 
+## Correcting a result
+Use `results` for all that the bank reports, including a return after a settlement. It never takes
+an answer back, and refuses `pending`. Use `correct BOOK FILE` only when the history is wrong,
+because you gave `results` a wrong row or the bank has withdrawn an answer.
+
+```sh
+printf 'id,outcome\nann-1,pending\nbo-1,rejected\n' > fix.csv
+sequencer correct book fix.csv
+# corrected: 2 changed, 0 already right
+sequencer status book
+# mandate,next,pending
+# ann,held,1
+# bo,held,1
+```
+
+The file has a results file's columns, and an outcome may also be `pending`. Each listed collection
+gets that status, whatever it had and in whatever order the rows are. `changed` counts the
+collections whose status is now different, and `already right` all the other rows, including
+repeats. What has been sent keeps its mark, even if a wrong result led to it.
+
+`correct` exits with 1, names an id and saves nothing if that id was never sent, is listed with two
+different outcomes, or would be a second pending first on its mandate. So to withdraw the answer to
+a first once the next first has gone, wait for the bank to answer one of them. That answer can go in
+the same file.
+
+Don't give the wrong row to `results` again, since it may undo the correction or be refused.
+
 ## If the history forgets what was sent
 That can happen when an older history.csv is put back, or a spreadsheet saves the id `001` as `1`.
 So every build first checks the history against the *sent files*, which are the `.json` files
@@ -159,8 +186,15 @@ in runs/, and end at the calls that write the book.
 **The history**
 - It never has two pending firsts on a mandate, and it decides by the table above.
 - It never forgets a collection, or changes its details or its mark. A result changes only its own
-  collection's status. A collection only becomes settled when the bank says so, and a returned or
-  rejected one never does.
+  collection's status. It settles a collection only if it says `settled`, and never one that's
+  returned or rejected. That takes a correction.
+
+**A correction**
+- The history that's saved is the book's, with each listed collection given its listed status and
+  nothing else changed. If they all have those statuses already, it's accepted and changes nothing.
+- The rows are refused only for a listed id that was never sent, has two different outcomes, or
+  would be one of two pending firsts on its mandate once all of them were applied.
+- It writes only by the call that saves the history, and to clear up after a build that was stopped.
 
 **A build without `--today`**
 - Each collection in the due files was sent before with the same details, or else is in exactly one
@@ -202,8 +236,8 @@ in runs/, and end at the calls that write the book.
   pending row with the file's details.
 
 **The commands**
-- `build`, `results`, `status` and `missing` remove and change nothing until they've found the
-  folder's history.csv. `missing` changes nothing but to clear up after a build that was stopped.
+- Every command but `init` removes and changes nothing until it has found the folder's history.csv.
+  `missing` changes nothing but to clear up after a build that was stopped.
 - The exit code is 3 exactly when the work was done and its report couldn't be written. After 1 the
   command has saved nothing, though it may have cleared up after one that was stopped.
 
@@ -225,6 +259,8 @@ in runs/, and end at the calls that write the book.
   takes over no part of a book.
 - That a build is refused for its total only if a file's total is too large.
 - That `results` takes in and saves all of a file's results or none, and what `status` lists.
+- That a file's corrections are saved together or not at all, through kills, power cuts and disk
+  failures, that saving them leaves held.csv and runs/ alone, and the two counts.
 - Reading and writing CSV, which rows are refused, the reports, and whether a failure exits with 1
   or 2.
 

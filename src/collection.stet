@@ -49,13 +49,13 @@ pub table status_after(status: Status, outcome: Outcome) -> Status? {
   :rejected                         | _         => none
 }
 
-// A return or a rejection is final, so money that went back never counts as collected again.
+// No report undoes a return or a rejection, so none has money that went back count as collected.
 claim every outcome: Outcome {
   (status_after(:returned, outcome) else :returned) == :returned
     and (status_after(:rejected, outcome) else :rejected) == :rejected
 }
 
-// Nothing counts as settled unless the bank said so, since that makes its mandate recurring.
+// A report settles a collection only if it says so, since that makes its mandate recurring.
 claim every status: Status, outcome: Outcome {
   if status_after(status, outcome) == :settled { outcome is :settled }
 }

@@ -131,7 +131,7 @@ pub fn History.correct(edit self, corrections: [Correction]) -> Int {
   // It's only refused for a fault that the whole list has, in whatever order.
   claim if fails BadCorrection { id, fault } { has_fault(old @records, corrections, id, fault) }
 
-  // So giving the same corrections again changes nothing.
+  // Corrections that it has already, as when they're given again, change nothing.
   spec is_all_right = every each in corrections {
     (old @records).get(each.id)?.status == each.status
   }
