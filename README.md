@@ -180,8 +180,11 @@ The check has limits:
   again, and a mandate that's left with no settled row is first again.
 
 ## What's proved
-The proofs begin with the rows that were read from the CSV files and the sent files that were found
-in runs/, and end at the calls that write the book.
+The proofs cover what the program decides, once it has read its input. Two jobs are only tested:
+- Reading the right input. That includes finding the sent files, and that the calendar has the date
+  from `--today` and the rows of schemes.csv and closed.csv.
+- Saving what was decided. That includes what history.csv and held.csv end up holding, and where
+  each file goes.
 
 **The history**
 - It never has two pending firsts on a mandate, and it decides by the table above.
@@ -190,11 +193,11 @@ in runs/, and end at the calls that write the book.
   returned or rejected. That takes a correction.
 
 **A correction**
-- The history that's saved is the book's, with each listed collection given its listed status and
-  nothing else changed. If they all have those statuses already, it's accepted and changes nothing.
+- Each listed collection gets its listed status, and nothing else in the history changes. If they
+  all have those statuses already, the file is accepted and changes nothing.
 - The rows are refused only for a listed id that was never sent, has two different outcomes, or
   would be one of two pending firsts on its mandate once all of them were applied.
-- It writes only by the call that saves the history, and to clear up after a build that was stopped.
+- It does no writing but to save the history, and to clear up after a stopped build (see below).
 
 **A build without `--today`**
 - Each collection in the due files was sent before with the same details, or else is in exactly one
@@ -209,37 +212,39 @@ in runs/, and end at the calls that write the book.
 - Each entry has its bank date: the earliest open day that isn't before its own date, and gives the
   lead for how its mandate stood when the build began. That date is within both limits. It's only
   tested that the workers then give it the mark that its lead was for.
-- A collection that could go out is held only if another on its mandate goes as the first, and has
-  an own date that's no later. At most one goes out on a mandate that isn't recurring.
-- The collections that are found overdue are just the held ones that have no bank date within
-  `max_late`, and whose mandate wasn't waiting.
+- At most one collection goes out on a mandate that isn't recurring. One that the calendar allows is
+  held only if another on its mandate goes instead, whose own date is the same or earlier.
+- A held collection is overdue exactly when its bank date is more than `max_late` days after its
+  own, and its mandate wasn't waiting for a pending first.
 
 **Every build**
 - No id goes into two entries, or is both filed and held, or is filed if it's in the history.
-- When a held collection is listed, only its date can differ. An id is refused only if it belongs to
-  another collection.
-- Each entry has the mark that the workers' shared history gave it, and a collection is held only if
-  that gave it none. The workers add just the files' entries to that history, once each, with the
-  same marks and amounts, and it's read back after they've all finished. A proof can't look inside
-  shared state, so it's only tested that this starts as the book's history and keeps what's added.
+- When a held collection is listed, only its date can differ. A row is refused for its id only if a
+  sent, held or listed collection has that id with other details.
+- The workers share one history. They mark each entry as it says, hold a collection only if it says
+  to, and add each entry to it once, with the same mark and amount. They add nothing else. It's only
+  tested that this history starts as the book's, and keeps what they add.
 - A file's count is its number of entries, its control total is their sum, and its JSON reads back
   with the same values.
-- A run is committed only after that history, the held list and every file have been written and a
-  sync has succeeded. Which paths they go to is only tested.
+- A run takes effect only after its history, its held list and all its files have been written, and
+  a sync to the disk has succeeded.
 - A run's number is one more than the highest in runs/, of those that fit in a signed 64-bit number.
 
 **The check against runs/**
 - A build saves nothing unless it has read every sent file that it found, and the history that it
   read has each of their entries, with the same details and mark. None of their ids goes into a new
-  file. Finding the sent files is only tested.
+  file.
 - The check finds just the entries of those files that the history lacks or misstates, each as a
   pending row with the file's details.
 
 **The commands**
 - Every command but `init` removes and changes nothing until it has found the folder's history.csv.
-  `missing` changes nothing but to clear up after a build that was stopped.
+  `missing` changes nothing but to clear up after a stopped build.
 - The exit code is 3 exactly when the work was done and its report couldn't be written. After 1 the
-  command has saved nothing, though it may have cleared up after one that was stopped.
+  command has saved none of its own work.
+
+Clearing up after a stopped build can mean finishing it. So any command but `init`, even one that
+exits with 1, may replace history.csv and held.csv, and add a folder to runs/ that has to be sent.
 
 ## What's only tested
 - That exactly one of the workers gets a mandate's first, that its earliest collection does, and
