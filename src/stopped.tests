@@ -1,5 +1,8 @@
 // These tests stop a build on a simulated machine, and change the book before it's finished.
-import server/scenarios { CommandResult, main_host, run_command, write_file }
+import sim
+import server/scenarios {
+  CommandResult, main_host, read_file, remove_file, run_command, write_file,
+}
 import ./main
 
 const due_header = "id,mandate,creditor,date,scheme,amount_cents\n"
@@ -89,4 +92,144 @@ test "one that has only some of its files in runs/ stops a command, which names 
 
     expect all_files() == before
   })
+}
+
+fn times_filed(id: Str) -> Int {
+  all_files()
+    .count((path, contents) => path.starts_with("book/runs/") and contents.contains("\"{id}\""))
+}
+
+const most_file_operations = 260  // More than a build here makes.
+
+// Runs the build, and calls `interrupt` with its process just before the given file operation.
+fn run_interrupted(command: Str, operation: Int, interrupt: concurrent fn(Int)) -> CommandResult {
+  (ended, interrupted) = sim.pause_at_file_operation(
+    operation,
+    1m,
+    () => run_command(command),
+    caller => interrupt(caller),
+  )
+  if operation == most_file_operations { expect interrupted is none }
+  ended
+}
+
+test "wherever a build is killed, putting back a backup from then charges nobody twice"
+    with scenarios {
+  set_time_limit(120s)
+  operation = each(1..=most_file_operations)
+  with_book(() => {
+    write_file("due.csv", due_header + ann_due + bo_due)
+    _ = run_interrupted(build, operation, caller => sim.kill(caller))
+    backup = all_files()
+    expect run_command(build).exit_code == 0
+    for path, contents in backup { write_file(path, contents) }
+
+    // A backup from before the commit has only a history that has forgotten the run.
+    is_committed = ["book/history.csv", "book/.committed/history.csv"].any(
+      path => backup.get(path) is some(history) and history.contains(ann_row)
+    )
+    expect run_command(build).exit_code == if is_committed { 0 } else { 1 }
+    expect times_filed("ann-1") == 1 and times_filed("bo-1") == 1
+  })
+}
+
+table Command | arguments: Str {
+  build       | "build book none.csv"
+  results     | "results book no-results.csv"
+  correct     | "correct book no-results.csv"
+  status      | "status book"
+  missing     | "missing book"
+}
+
+fn Command.run(self) -> CommandResult {
+  write_file("none.csv", due_header)
+  write_file("no-results.csv", "id,outcome\n")
+  run_command(@arguments)
+}
+
+// Commits a build of ann-1 and bo-1, and may go on to put its tables in place.
+fn commit_two(has_placed_tables: Bool) {
+  commit_ann()
+  write_file("book/.committed/history.csv", history_header + ann_row + bo_row)
+  write_file("book/.committed/files/{bo_name}", bo_file)
+  if not has_placed_tables { return }
+  for name in ["history.csv", "held.csv"] {
+    write_file("book/{name}", read_file("book/.committed/{name}") else panic("it was written"))
+    remove_file("book/.committed/{name}")
+  }
+}
+
+// A file that may be in runs/ beside that stopped build.
+table Stray   | file_name: Str              | id: Str? {
+  ann         | "2027-01-14_core_gym.json"  | "ann-1"
+  bo          | "2027-01-18_core_pool.json" | "bo-1"
+  ann_renamed | "copy.json"                 | "ann-1"
+  bo_altered  | "2027-01-18_core_pool.json" | "bo-1"
+  unrelated   | "2027-01-14_core_gym.json"  | none
+  receipt     | "receipt.txt"               | none
+}
+
+fn Stray.contents(self) -> Text {
+  match self {
+    :ann | :ann_renamed => ann_file
+    :bo => bo_file
+    :bo_altered => bo_file.replace("700", "800")
+    :unrelated => ann_file.replace("ann", "cy")
+    :receipt => "received\n"
+  }
+}
+
+// `runs` has the files of each numbered folder. Of two with one name, the last is kept.
+fn expect_nothing_filed_again(runs: [List<Stray>], command: Command, has_placed_tables: Bool) {
+  commit_two(has_placed_tables)
+  var has_run = false, in_the_way = List<(Str, Text)>()
+  for at, strays in runs {
+    var by_path = Map<Text, Stray>()
+    for stray in strays { by_path["book/runs/000{at + 1}/{stray.file_name}"] = stray }
+    for path, stray in by_path { write_file(path, stray.contents()) }
+
+    sent = by_path.values().filter(stray => stray is not :receipt).map(stray => stray.contents())
+    if sent.sorted() == ["{ann_file}", "{bo_file}"].sorted() {
+      has_run = true
+    } else {
+      for path, stray in by_path {
+        if stray.id is some(id) { in_the_way.push((id, path)) }
+      }
+    }
+  }
+
+  counts = (times_filed("ann-1"), times_filed("bo-1"))
+  ran = command.run()
+  if in_the_way.is_empty() {
+    expect ran.stderr.contains("finished an earlier build")
+    expect not all_files().any((path, _) => path.starts_with("book/."))
+    expect read_file("book/history.csv") == history_header + ann_row + bo_row
+    expect (times_filed("ann-1"), times_filed("bo-1")) == if has_run { counts } else { (1, 1) }
+  } else {
+    expect ran.exit_code == 2 and ran.stdout == ""
+    expect in_the_way.any(((id, path)) => ran.stderr.contains(" {id} is already in {path}. "))
+    expect (times_filed("ann-1"), times_filed("bo-1")) == counts
+  }
+}
+
+type Strays = List<Stray> where it.size <= 3
+type Runs = List<Strays> where it.size <= 3
+
+test "whatever is in runs/, no command files it again by finishing a stopped build" (
+  runs: Runs,
+  command: Command,
+  has_placed_tables: Bool,
+) with scenarios {
+  set_time_limit(120s)
+  with_book(() => expect_nothing_filed_again(runs.map(run => run), command, has_placed_tables))
+}
+
+// Generated folders seldom have just the build's files.
+test "nor does it when they're all there, with any other file beside them or in another run"
+    with scenarios {
+  set_time_limit(120s)
+  (other, command) = (each(Stray.all), each(Command.all))
+  runs: List<List<Stray>> =
+    each([[:ann, :bo, other]], [[other], [:ann_renamed, :bo]], [[:ann, :bo], [other]])
+  with_book(() => expect_nothing_filed_again(runs, command, has_placed_tables: false))
 }
