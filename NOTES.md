@@ -15,8 +15,8 @@ None.
    `--today`, every held collection is due.
 6. The history and the files agree, even after a crash or a power cut.
 7. Nothing is removed from a folder that isn't a book, which is one with no history.csv.
-8. No build succeeds while history.csv lacks or misstates an entry of a sent file, so nothing in
-   runs/ is ever filed again.
+8. No build succeeds while history.csv lacks or misstates an entry of a sent file. Nothing that's in
+   a sent file is ever filed again, by a build or by finishing one.
 9. A book that only this program has changed is never refused by that check, even after a crash.
 10. Once the rows that `missing` lists are put back, nothing is missing, unless sent files disagree
     about one id.
@@ -94,6 +94,13 @@ None.
   committed but hadn't yet replaced the edited file, every command stops with 2, and says how to go
   on. Editors take no lock, so an edit in the very moment of a save can still be lost.
 - history.csv and held.csv keep their permissions, and so do their drafts.
-- Any command may finish a build that was stopped. If that adds a folder to runs/, it names the
-  folder on standard error.
+- Any command may finish a build that was stopped. It names the folder of runs/ that it adds, or
+  that had the files already, on standard error.
+- A stopped build's files are already a run if one numbered folder's sent files are just those, by
+  their values and under any names. If any other folder has one of its ids, the command stops with
+  2, even if there's such a run too.
+- A stopped build with files isn't finished until every sent file can be read and is valid, since
+  one might have its ids. Until then every command stops as `missing` would, even `status`.
+- A table that has changed since a backup of a stopped build counts as edited, once that backup is
+  copied over the book. That's so even if the build's files are already a run.
 - A command waits while another is using the book.

@@ -150,6 +150,20 @@ the same file.
 
 Don't give the wrong row to `results` again, since it may undo the correction or be refused.
 
+## If a build was stopped
+A build that's killed or fails while saving may leave its work in the book's .committed folder. The
+next command finishes it, after comparing its files with the sent files in runs/.
+
+If they're already there as a run, as after a backup is copied over the book, no folder is added. If
+one of their ids is in a sent file in any other way, every command exits with 2, and names the id
+and the file. Then:
+- **If that file hasn't gone to the bank,** move it out of the book, and run the command again. If
+  it has collections of another build, delete those from history.csv, and list them again.
+- **If it has gone,** move .committed out of the book instead. Its files/ folder has the stopped
+  build's collections. Delete from history.csv those that are in no sent file, and put back any rows
+  that `missing` lists (see below). Then list all of that build's collections again, both those in
+  its files and those in its due files. What has gone is skipped.
+
 ## If the history forgets what was sent
 That can happen when an older history.csv is put back, or a spreadsheet saves the id `001` as `1`.
 So every build first checks the history against the *sent files*, which are the `.json` files
@@ -158,7 +172,7 @@ with the same mandate, creditor, date, scheme, amount and sequence, in any statu
 no sent file are fine.
 
 While any entry is missing, `build` exits with 1 and saves nothing. `results`, `correct` and
-`status` don't check, so they still work. To repair the book:
+`status` don't check for that, so they still work. To repair the book:
 
 1. Run `sequencer missing book`. It prints the header and a `pending` row for each missing entry, by
    run number, then file name, then order in the file. It exits with 0 whether or not there are any.
@@ -258,6 +272,8 @@ exits with 1, may replace history.csv and held.csv, and add a folder to runs/ th
   turns.
 - Which files count as sent, the number and order of the missing entries, what `missing` prints, and
   that the repair restores the book.
+- That finishing a stopped build files nothing that's in a sent file, and adds no folder if its files
+  are already a run.
 - That the check never refuses a book that only this program has changed, even after a crash.
 - That an edit by hand isn't saved over, anywhere in history.csv or held.csv, that the history's
   permissions are kept, that a command names the run that it finishes for another, and that `init`

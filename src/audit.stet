@@ -1,7 +1,7 @@
-// Compares the history with the files that were sent. A history that has forgotten one of their
-// entries would have it charged again, or give its mandate a second first.
+// Compares the history, or a stopped build, with the files that were sent. A history that has
+// forgotten one of their entries would have it charged again, or give its mandate a second first.
 import ./bank_file { BankFile, Entry }
-import ./collection { Collection, Record }
+import ./collection { Collection, Id, Record }
 import ./history { History }
 
 // The history has the entry's id, with the same details and the same mark.
@@ -37,4 +37,27 @@ fn has_row(history: History, row: Record) -> Bool {
   history.records.get(row.collection.id) is some(kept)
     and kept.collection == row.collection
     and kept.sequence == row.sequence
+}
+
+// Returns the position of the first file that has one of the ids, and that id.
+pub fn find_any_id(files: [BankFile], ids: Set<Id>) -> (Int, Id)? {
+  claim match result {
+    some((at, id)) => 0 <= at < files.size
+      and ids.has(id)
+      and any entry in files[at].entries { entry.id == id }
+    none => every file in files {
+      every entry in file.entries { not ids.has(entry.id) }
+    }
+  }
+
+  for at, file in files {
+    if file.entries.first_where(entry => ids.has(entry.id)) is some(entry) { return (at, entry.id) }
+  }
+
+  none
+}
+
+// Their order doesn't matter, since it comes from their names.
+pub fn are_same_files(some_files: [BankFile], others: [BankFile]) -> Bool {
+  some_files.map(file => file.contents()).sorted() == others.map(file => file.contents()).sorted()
 }

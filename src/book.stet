@@ -39,6 +39,9 @@ pub data BadFile { path: Path, message: Text }
 // A committed run can't be finished, since that would undo an edit to `path`.
 pub data EditInTheWay { path: Path, replacement: Path }
 
+// A committed run can't be finished, since `file` has one of its ids and isn't in a copy of it.
+pub data AlreadyFiled { id: Id, file: Path, committed: Path }
+
 pub data NoNextRun { after: Path }
 
 // An entry of a sent file that the history lacks or misstates, as the row that it should have.
@@ -59,20 +62,17 @@ pub fn create(folder: Path) {
 pub fn open(folder: Path) -> Book {
   // Nothing may be removed from a folder that isn't a book, or changed in one.
   claim before io.remove_tree(_, _) { has_found_history(folder) }
-  claim before Book.finish_run(_) { has_found_history(folder) }
+  claim before Book.finish_stopped_run(_) { has_found_history(folder) }
   claim if succeeds { has_found_history(folder) }
-  claim never uses files except [files.read, io.lock, io.remove_tree, Book.finish_run]
+  claim never uses files except [files.read, io.lock, io.remove_tree, Book.finish_stopped_run]
 
   opened = Book { folder, lock: io.lock("{folder}/") }
 
   history = history_path(folder)
   if not io.exists(history) { fail io.error(history, :missing) }
 
-  if io.exists("{folder}/.draft") { io.remove_tree("{folder}/.draft") }
-  if io.exists(opened.committed_path()) and opened.finish_run() is some(run) {
-    io.print_error("sequencer: finished an earlier build, whose files are in {run}")
-  }
-
+  if io.exists(opened.draft_path()) { io.remove_tree(opened.draft_path()) }
+  if io.exists(opened.committed_path()) { opened.finish_stopped_run() }
   opened
 }
 
@@ -157,21 +157,33 @@ pub fn Book.find_missing(self, history: History) -> List<Missing> {
 
 // Lists the .json files that are directly inside a numbered folder of runs/.
 fn Book.sent_files(self) -> List<Path> {
-  if not io.exists(@runs_path()) { return [] }
   var found = List<(Int, Text, Path)>()
-  for run in io.list_names(@runs_path()) {
-    number = run.parse_digits(10) else continue
-    folder: Path = "{@runs_path()}/{run}"
-    if kind_of(folder) is not :folder { continue }
-    for name in io.list_names(folder) {
-      file: Path = "{folder}/{name}"
-      if name.ends_with(".json") and kind_of(file) is :file { found.push((number, name, file)) }
-    }
+  for (number, folder) in @numbered_folders() {
+    for name in json_names(folder) { found.push((number, name, "{folder}/{name}")) }
   }
 
   found.sort_by(each => (each.0, each.1[..]))
   found.map(each => each.2)
 }
+
+fn Book.numbered_folders(self) -> List<(Int, Path)> {
+  if not io.exists(@runs_path()) { return [] }
+  var found = List<(Int, Path)>()
+  for name in io.list_names(@runs_path()) {
+    number = name.parse_digits(10) else continue
+    folder: Path = "{@runs_path()}/{name}"
+    if kind_of(folder) is :folder { found.push((number, folder)) }
+  }
+
+  found
+}
+
+fn json_names(folder: Path) -> List<Text> {
+  io.list_names(folder)
+    .filter(name => name.ends_with(".json") and kind_of("{folder}/{name}") is :file)
+}
+
+fn json_files(folder: Path) -> List<Path> { json_names(folder).map(name => "{folder}/{name}") }
 
 // Follows links. It fails for one that leads nowhere, since that may hide what was sent.
 fn kind_of(path: Path) -> system.FileKind {
@@ -208,7 +220,7 @@ pub fn Book.save_run(self, history: History, held: [Collection], files: [BuiltFi
   claim before io.rename(_, _) { io.sync_tree returned _ }
   claim if succeeds { Book.finish_run returned _ }
 
-  draft: Path = "{@folder}/.draft"
+  draft = @draft_path()
   io.make_folders(draft)
   io.stage(
     history_path(@folder),
@@ -229,23 +241,56 @@ pub fn Book.save_run(self, history: History, held: [Collection], files: [BuiltFi
 
   io.sync_tree(draft)
   io.rename(draft, @committed_path())
-  _ = @finish_run()
+  _ = @finish_run(copy_in_runs: none)
+}
+
+// Anything may have happened to runs/ since the run was committed. It may have been finished
+// already, and then come back with a backup, or the operator may have copied its files.
+fn Book.finish_stopped_run(self) {
+  copy_in_runs = @find_copy_of_committed()
+  if @finish_run(copy_in_runs) is some(run) {
+    io.print_error("sequencer: finished an earlier build, whose files are in {run}")
+  } else if copy_in_runs is some(run) {
+    io.print_error("sequencer: finished an earlier build, whose files were already in {run}")
+  }
+}
+
+// Returns a folder of runs/ whose sent files are just the committed run's, under any names. Fails
+// if a sent file in any other folder has one of their ids.
+fn Book.find_copy_of_committed(self) -> Path? {
+  if not io.exists(@committed_files_path()) { return none }
+  committed = json_files(@committed_files_path()).map(read_sent_file)
+  ids = Set.of(committed.flat_map(file => file.entries.map(entry => entry.id)))
+  var found: Path? = none
+  for (_, folder) in @numbered_folders() {
+    paths = json_files(folder)
+    run = paths.map(read_sent_file)
+    (at, id) = audit.find_any_id(run, ids) else continue
+    if not audit.are_same_files(run, committed) {
+      fail AlreadyFiled { id, file: paths[at], committed: @committed_path() }
+    }
+
+    found = folder
+  }
+
+  found
 }
 
 // This can be stopped anywhere and called again. The files come last, so that nobody can send one
 // that the history doesn't have. Returns the folder that it added to runs/, if any.
-fn Book.finish_run(self) -> Path? {
+fn Book.finish_run(self, copy_in_runs: Path?) -> Path? {
   // Each step is on the disk before the next one relies on it.
   claim before Book.place_table(_, _) {
     io.sync(@folder) returned _ and not Book.place_files called
   }
 
   claim before io.remove_tree(_, _) { io.sync(@runs_path()) returned _ }
-  claim never uses io.rename except [Book.place_table, Book.place_files]
+  claim never uses io.rename except [Book.place_table, Book.place_files, Book.drop_files]
 
   io.sync(@folder)  // The command that committed the run may have been stopped before its sync.
   for name in table_names { @place_table(name) }
   io.make_folders(@runs_path())
+  if copy_in_runs is some(folder) { @drop_files(folder) }
   run = @place_files()
   io.sync(@runs_path())
   io.remove_tree(@committed_path())
@@ -279,15 +324,33 @@ fn Book.place_files(self) -> Path? {
     }
   }
 
-  files: Path = "{@committed_path()}/files"
-  if not io.exists(files) { return none }
+  // The folder is empty if the operator has moved its files by hand.
+  files = @committed_files_path()
+  if not io.exists(files) or io.list_names(files).is_empty() { return none }
   latest = @latest_run_number() else 0
   run = @run_folder(latest.checked_add(1) else fail NoNextRun { after: @run_folder(latest) })
   io.rename(files, run)
   run
 }
 
+// The files leave .committed/ in one step, since some of them would no longer match their copy.
+fn Book.drop_files(self, copy_in_runs: Path) {
+  // A copy that was made by hand may not be on the disk yet.
+  claim before io.rename(_, _) {
+    io.sync_tree(copy_in_runs) returned _ and io.sync(@runs_path()) returned _
+  }
+
+  io.sync_tree(copy_in_runs)
+  io.sync(@runs_path())
+  io.rename(@committed_files_path(), @draft_path())
+  io.remove_tree(@draft_path())
+}
+
+fn Book.draft_path(self) -> Path { "{@folder}/.draft" }
+
 fn Book.committed_path(self) -> Path { "{@folder}/.committed" }
+
+fn Book.committed_files_path(self) -> Path { "{@committed_path()}/files" }
 
 fn Book.runs_path(self) -> Path { "{@folder}/runs" }
 

@@ -6,7 +6,7 @@ import system
 import time
 import ./audit
 import ./bank_file { TotalTooLarge }
-import ./book { BadFile, EditInTheWay, Missing, NoNextRun }
+import ./book { AlreadyFiled, BadFile, EditInTheWay, Missing, NoNextRun }
 import ./calendar { UnknownScheme }
 import ./collection { Collection }
 import ./intake { IdInUse }
@@ -90,19 +90,23 @@ fn build(
 
   // Nothing is planned unless the history remembers every entry of every sent file.
   claim before plan.make(history, _, _, _, _) {
-    (last book.Book.sent_files returned paths
-        and every path in paths { book.read_sent_file(path) returned _ })
-      and every book.read_sent_file(_) returned sent {
-        every entry in sent.entries { audit.remembers(history, sent, entry) }
-      }
+    book.open returned _ and after book.open returned _ {
+      (last book.Book.sent_files returned paths
+          and every path in paths { book.read_sent_file(path) returned _ })
+        and every book.read_sent_file(_) returned sent {
+          every entry in sent.entries { audit.remembers(history, sent, entry) }
+        }
+    }
   }
 
   // No id that's in a sent file goes into another.
   claim before book.Book.save_run(_, _, _, files) {
-    every book.read_sent_file(_) returned sent {
-      every entry in sent.entries {
-        every collection: Collection {
-          collection.id != entry.id or times_filed(files, collection) == 0
+    after book.open returned _ {
+      every book.read_sent_file(_) returned sent {
+        every entry in sent.entries {
+          every collection: Collection {
+            collection.id != entry.id or times_filed(files, collection) == 0
+          }
         }
       }
     }
@@ -263,6 +267,13 @@ fn main() -> u8 {
         2,
         "{edited.path} was edited before a build could replace it. "
           + "Move {edited.replacement} over it, and make the edit again",
+      )
+      AlreadyFiled(filed) => report_error(
+        2,
+        "a stopped build can't be finished, since its collection {filed.id} is already in "
+          + "{filed.file}. If that file hasn't gone to the bank, move it out of the book. "
+          + "If it has, move {filed.committed} out instead, delete that build's unsent "
+          + "collections from history.csv, and list all of its collections again",
       )
       NoNextRun(none_left) =>
         report_error(2, "no run's number can follow {none_left.after}, so rename it")

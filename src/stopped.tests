@@ -1,7 +1,8 @@
 // These tests stop a build on a simulated machine, and change the book before it's finished.
+import io
 import sim
 import server/scenarios {
-  CommandResult, main_host, read_file, remove_file, run_command, write_file,
+  CommandResult, check_all_or_nothing, main_host, read_file, remove_file, run_command, write_file,
 }
 import ./main
 
@@ -232,4 +233,69 @@ test "nor does it when they're all there, with any other file beside them or in 
   runs: List<List<Stray>> =
     each([[:ann, :bo, other]], [[other], [:ann_renamed, :bo]], [[:ann, :bo], [other]])
   with_book(() => expect_nothing_filed_again(runs, command, has_placed_tables: false))
+}
+
+test "whatever fails, a build whose files are already a run can still be finished" with scenarios {
+  set_time_limit(300s)
+  with_book(() => {
+    commit_two(has_placed_tables: false)
+    write_file("book/runs/0001/{ann_name}", ann_file)
+    write_file("book/runs/0001/{bo_name}", bo_file)
+    write_file("no-results.csv", "id,outcome\n")
+    check_all_or_nothing("results book no-results.csv", reads: ["status book", "missing book"])
+  })
+}
+
+test "no folder is added for files that were moved into runs/ by hand" with scenarios {
+  with_book(() => {
+    commit_ann()
+    write_file("book/runs/0001/{ann_name}", ann_file)
+    remove_file("book/.committed/files/{ann_name}")
+    main_host().edit_disk((edit disk) => disk.folders["book/.committed/files"] = true)
+    expect Command.build.run().stdout == "no new files, and the latest are in book/runs/0001\n"
+  })
+}
+
+test "a sent file that's damaged keeps a stopped build waiting, as it may have one of its ids"
+    with scenarios {
+  with_book(() => {
+    commit_ann()
+    write_file("book/runs/0001/{ann_name}", ann_file.trim_suffix("}"))
+    ran = each(Command.all).run()
+    expect ran.exit_code == 1
+    expect ran.stderr.starts_with(
+      "sequencer: book/runs/0001/{ann_name}: it isn't a valid bank file"
+    )
+    expect times_filed("ann-1") == 1 and read_file("book/history.csv") == history_header
+  })
+}
+
+test "following the advice files each collection once, whether or not the file has gone"
+    with scenarios {
+  (has_gone, has_placed_tables) = (each(false, true), each(false, true))
+  with_book(() => {
+    commit_two(has_placed_tables)
+    write_file("book/runs/0001/{ann_name}", ann_file)
+    write_file("due.csv", due_header + ann_due + bo_due)
+    expect run_command(build).exit_code == 2
+    if has_gone {
+      main_host()
+        .run_function(() => io.rename("book/.committed", "book/aside") catch e { panic("{e}") })
+
+      // With the old history in place, the usual repair puts back the row for what has gone.
+      rows = if has_placed_tables {
+        history_header + ann_row
+      } else {
+        run_command("missing book").stdout
+      }
+
+      write_file("book/history.csv", rows)
+    } else {
+      remove_file("book/runs/0001/{ann_name}")
+    }
+
+    expect run_command(build).exit_code == 0
+    expect times_filed("ann-1") == 1 and times_filed("bo-1") == 1
+    expect read_file("book/history.csv") == history_header + ann_row + bo_row
+  })
 }
