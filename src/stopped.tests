@@ -1,8 +1,11 @@
-// These tests stop a build on a simulated machine, and change the book before it's finished.
+// These tests stop or pause a build on a simulated machine, and change the book before it's
+// finished.
+import fnv
 import io
 import sim
 import server/scenarios {
-  CommandResult, check_all_or_nothing, main_host, read_file, remove_file, run_command, write_file,
+  CommandResult, check_all_or_nothing, main_host, read_file, remove_file, run_command,
+  set_disk_fault, start_command, write_file,
 }
 import ./main
 
@@ -297,5 +300,52 @@ test "following the advice files each collection once, whether or not the file h
     expect run_command(build).exit_code == 0
     expect times_filed("ann-1") == 1 and times_filed("bo-1") == 1
     expect read_file("book/history.csv") == history_header + ann_row + bo_row
+  })
+}
+
+const daily_build = "build book due.csv --today 2027-01-07"
+
+const warning = "sequencer: warning: a stopped build's collections go out even if they've since "
+  + "been deleted from held.csv\n"
+
+// Holds the rows in a book that has a calendar, with nothing else due.
+fn hold(rows: Str) {
+  write_file("book/held.csv", due_header + rows)
+  write_file(
+    "book/schemes.csv",
+    "scheme,first_lead,recurring_lead,max_ahead,max_late\ncore,5,2,14,10\n",
+  )
+  write_file("due.csv", due_header)
+}
+
+test "a held collection that's deleted during a build isn't charged" with scenarios {
+  other = each("", bo_due)
+  with_book(() => {
+    hold(ann_due + other)
+    set_disk_fault(:stalled("due.csv"))
+    process = start_command(daily_build)
+    expect process.wait_for_exit(1s) is none
+    write_file("book/held.csv", due_header + other)
+    edited = all_files()
+    set_disk_fault(:ok)
+    expect process.wait_for_exit(10s) == 2
+    expect process.stderr().starts_with("sequencer: book/held.csv: ")
+    expect all_files() == edited
+
+    expect run_command(daily_build).exit_code == 0
+    expect times_filed("ann-1") == 0 and times_filed("bo-1") == Int(other == bo_due)
+  })
+}
+
+test "one that's deleted once a build has been committed is charged, but with a warning"
+    with scenarios {
+  with_book(() => {
+    hold("")
+    commit_ann()
+    write_file("book/.committed/held.csv.replaces", fnv.hash_64(due_header + ann_due).hex(16))
+    expect run_command(daily_build) == CommandResult {
+      stdout: "no new files, and the latest are in book/runs/0001\n",
+      stderr: "{warning}sequencer: finished an earlier build, whose files are in book/runs/0001\n",
+    }
   })
 }
