@@ -105,16 +105,20 @@ fn times_filed(id: Str) -> Int {
 
 const most_file_operations = 260  // More than a build here makes.
 
-// Runs the build, and calls `interrupt` with its process just before the given file operation.
-fn run_interrupted(command: Str, operation: Int, interrupt: concurrent fn(Int)) -> CommandResult {
-  (ended, interrupted) = sim.pause_at_file_operation(
+// Runs the command, and calls `interrupt` with its process just before the given file operation.
+fn run_interrupted<T: Owned>(
+  command: Str,
+  operation: Int,
+  interrupt: concurrent fn(Int) -> T,
+) -> (CommandResult, T?) {
+  outcome = sim.pause_at_file_operation(
     operation,
     1m,
     () => run_command(command),
     caller => interrupt(caller),
   )
-  if operation == most_file_operations { expect interrupted is none }
-  ended
+  if operation == most_file_operations { expect outcome.1 is none }
+  outcome
 }
 
 test "wherever a build is killed, putting back a backup from then charges nobody twice"
@@ -347,5 +351,91 @@ test "one that's deleted once a build has been committed is charged, but with a 
       stdout: "no new files, and the latest are in book/runs/0001\n",
       stderr: "{warning}sequencer: finished an earlier build, whose files are in book/runs/0001\n",
     }
+  })
+}
+
+// Each of these should keep ann-1 out of the files.
+table Stopper   | file_name: Str {
+  delete_row    | "held.csv"
+  delete_table  | "held.csv"
+  enter_as_sent | "history.csv"
+}
+
+// Returns false if the build has already moved ann-1 from that table or into it.
+fn Stopper.make(self) -> Bool {
+  path = "book/{@file_name}"
+  had = read_file(path) else panic("the book has lost a file")
+  if had.contains("ann-1") == (self is :enter_as_sent) { return false }
+  match self {
+    :delete_row => write_file(path, had.replace(ann_due, ""))
+    :delete_table => remove_file(path)
+    :enter_as_sent => write_file(path, had + ann_row)
+  }
+
+  true
+}
+
+test "whenever a table is edited during a build, the edit counts or there's a warning"
+    with scenarios {
+  set_time_limit(300s)
+  (stopper, other, command) = each(
+    (Stopper.delete_row, "", daily_build),
+    (Stopper.delete_row, bo_due, daily_build),
+    (Stopper.delete_row, "", "build book book/held.csv"),
+    (Stopper.delete_table, "", daily_build),
+    (Stopper.enter_as_sent, bo_due, daily_build),
+  )
+  operation = each(1..=most_file_operations)
+  with_book(() => {
+    hold(ann_due + other)
+    (ran, paused) = run_interrupted(command, operation, _ => (stopper.make(), all_files()))
+    some((true, files)) = paused else return
+    var edited = copy files
+    has_drafted =
+      edited.any((path, contents) => path.ends_with(".json") and not contents.is_empty())
+    is_committed = edited.any((path, _) => path.starts_with("book/.committed/"))
+
+    // Nothing can be done about an edit in the very moment that its table is replaced.
+    is_next = stopper is :enter_as_sent or not edited.has("book/.committed/history.csv")
+    if is_committed and is_next and ran.exit_code == 0 { return }
+    if ran.stderr.contains(warning) {
+      expect has_drafted and ran.exit_code == 2
+      return
+    }
+
+    // The build read the edit, or else it saved nothing.
+    if ran.exit_code != 0 {
+      edited.retain((path, _) => not path.starts_with("book/.draft/"))
+      expect ran.exit_code == 2 and all_files() == edited
+    }
+
+    expect run_command(daily_build).exit_code == 0
+    expect times_filed("ann-1") == 0 and times_filed("bo-1") == Int(other == bo_due)
+  })
+}
+
+test "wherever a build is killed, what's then deleted isn't charged without a warning"
+    with scenarios {
+  set_time_limit(300s)
+  (other, command) = each(("", Command.status), ("", Command.build), (bo_due, Command.results))
+  operation = each(1..=most_file_operations)
+  with_book(() => {
+    hold(ann_due + other)
+    _ = run_interrupted(daily_build, operation, caller => sim.kill(caller))
+    if not Stopper.delete_row.make() { return }
+    if command.run().stderr.contains(warning) { return }
+    expect run_command(daily_build).exit_code == 0 and times_filed("ann-1") == 0
+  })
+}
+
+test "nor is it if the command that finishes the build is killed too" with scenarios {
+  set_time_limit(120s)
+  operation = each(1..=most_file_operations)
+  with_book(() => {
+    hold("")
+    commit_ann()
+    write_file("book/.committed/held.csv.replaces", fnv.hash_64(due_header + ann_due).hex(16))
+    (killed, _) = run_interrupted("status book", operation, caller => sim.kill(caller))
+    expect killed.stderr.contains(warning) or times_filed("ann-1") == 0
   })
 }
