@@ -27,6 +27,8 @@ None.
     held.csv and runs/ stay as they were.
 14. All of a file's corrections are saved or none, even after a crash, and giving the same file
     again changes nothing.
+15. What's deleted from held.csv isn't filed unless it's listed again or the operator is warned,
+    barring an edit in the very moment of a save.
 
 ## Other rules
 - If a first is returned after a recurring collection has settled, the mandate stays recurring.
@@ -93,6 +95,8 @@ None.
 - A command doesn't save over an edit that was made by hand since it read the book. If a build was
   committed but hadn't yet replaced the edited file, every command stops with 2, and says how to go
   on. Editors take no lock, so an edit in the very moment of a save can still be lost.
+- The warning about held.csv is given for every stopped build that was committed, even if nothing
+  was deleted or the build has no files. A build that fails after its commit gives it too.
 - history.csv and held.csv keep their permissions, and so do their drafts.
 - Any command may finish a build that was stopped. It names the folder of runs/ that it adds, or
   that had the files already, on standard error.

@@ -47,7 +47,8 @@ mandates, and each gets its own first. The book is a folder:
   shows what there is to send, since a build can be killed just before its report.
 - **held.csv** has the collections that wait for a pending first, or for a date that works. A build
   with `--today` takes them all up. Without it, they go out only when you give them to a later
-  `build`, so first move on any date that has passed. Delete a row to drop it.
+  `build`, so first move on any date that has passed. Delete a row to drop it, but not while a
+  stopped build waits to be finished (see below).
 - **history.csv** has a due file's columns, and `sequence` (`first` or `recurring`) and `status`
   (`pending` or an outcome). If you already collect on some mandates, add their past collections
   before the first build, or they'll be marked first.
@@ -55,7 +56,9 @@ mandates, and each gets its own first. The book is a folder:
 The exit code is 1 if an input was refused and nothing changed, 2 for a wrong command line or a file
 that can't be read or written, and 3 if the work was done but its report was lost. After a crash or
 a failed write, run the same command again. It finishes the work, and sends nothing twice. Do that
-before you edit the book, or it may stop and ask you to make the edit again.
+before you edit the book, or it may stop and ask you to make the edit again. If you edit held.csv or
+history.csv between a build's reading and saving, it exits with 2 and saves nothing, and the next
+build goes by your edit.
 
 Each command reads the whole history into memory. Building a million collections takes about 5 s
 and 1.3 GB, and most of that time goes to the CSV files, which more workers don't speed up. Checking
@@ -154,7 +157,11 @@ Don't give the wrong row to `results` again, since it may undo the correction or
 A build that's killed or fails while saving may leave its work in the book's .committed folder. The
 next command finishes it, after comparing its files with the sent files in runs/.
 
-If they're already there as a run, as after a backup is copied over the book, no folder is added. If
+**That build's collections go out even if you've since deleted them from held.csv.** A command that
+finishes it, or stops for an edit in its way, warns of that on standard error. An edit in the very
+moment that a build replaces a table can be lost with no warning.
+
+If its files are already there as a run, as after a backup is copied over the book, no folder is added. If
 one of their ids is in a sent file in any other way, every command exits with 2, and names the id
 and the file. Then:
 - **If that file hasn't gone to the bank,** move it out of the book, and run the command again. If
@@ -274,6 +281,8 @@ exits with 1, may replace history.csv and held.csv, and add a folder to runs/ th
   that the repair restores the book.
 - That finishing a stopped build files nothing that's in a sent file, and adds no folder if its files
   are already a run.
+- That a row that's deleted from held.csv, during a build or after a stopped one, isn't filed
+  without a warning.
 - That the check never refuses a book that only this program has changed, even after a crash.
 - That an edit by hand isn't saved over, anywhere in history.csv or held.csv, that the history's
   permissions are kept, that a command names the run that it finishes for another, and that `init`
@@ -292,5 +301,6 @@ exits with 1, may replace history.csv and held.csv, and add a folder to runs/ th
 - That with `--today` the workers hold nothing that was given a bank date, with the same panic.
 - The rows of schemes.csv and closed.csv, as they're read, and that no scheme is there twice.
 - Each sent file's form, count and control total, as it's read.
-- That a table wasn't edited between being read and being replaced. The command fails with 2.
+- That a table wasn't edited between being read and being replaced. The command fails with 2. A
+  build looks just before it commits, and again just before it replaces each table.
 - That no two files of a run have one name on the disk. The build fails with 2, and commits nothing.

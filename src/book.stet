@@ -7,7 +7,8 @@
 // A run has to change all three or none. So it's written to .draft/, and committed by renaming that
 // to .committed/. Only then are its parts put in place, by the next command if this one is stopped.
 //
-// The operator may edit the two tables at any time. So beside each new one, NAME.replaces has the
+// The operator may edit the two tables at any time. An edit before the commit calls the run off,
+// but after that its files are bound to go out. Beside each new table, NAME.replaces has the
 // fingerprint of the one that it was made from, and it replaces no other.
 //
 // A book may have the bank's calendar too, in schemes.csv and closed.csv, which are only ever read.
@@ -91,6 +92,11 @@ fn Book.fingerprint_as_read(self, name: Str) -> Text {
   @as_read.get(name) else panic("a table is read before it's replaced")
 }
 
+fn Book.fail_if_edited(self, name: Str) {
+  path: Path = "{@folder}/{name}"
+  if fingerprint(path) != @fingerprint_as_read(name) { fail io.error(path, :changed) }
+}
+
 fn history_path(folder: Path) -> Path { "{folder}/history.csv" }
 
 pub fn Book.read_history(edit self) -> History {
@@ -99,9 +105,9 @@ pub fn Book.read_history(edit self) -> History {
 }
 
 pub fn Book.save_history(self, history: History) {
-  (path, contents) = (history_path(@folder), tables.write_history(history))
-  if fingerprint(path) != @fingerprint_as_read("history.csv") { fail io.error(path, :changed) }
-  io.save(path, contents)
+  contents = tables.write_history(history)
+  @fail_if_edited("history.csv")
+  io.save(history_path(@folder), contents)
 }
 
 pub fn Book.held_path(self) -> Path { "{@folder}/held.csv" }
@@ -220,6 +226,14 @@ pub fn Book.save_run(self, history: History, held: [Collection], files: [BuiltFi
   claim before io.rename(_, _) { io.sync_tree returned _ }
   claim if succeeds { Book.finish_run returned _ }
 
+  // The sync can be slow, so the look for edits comes after it.
+  claim before io.rename(_, to) {
+    to != @committed_path() or after io.sync_tree returned _ {
+      Book.fail_if_edited(_, "history.csv") returned _
+        and Book.fail_if_edited(_, "held.csv") returned _
+    }
+  }
+
   draft = @draft_path()
   io.make_folders(draft)
   io.stage(
@@ -240,15 +254,37 @@ pub fn Book.save_run(self, history: History, held: [Collection], files: [BuiltFi
   }
 
   io.sync_tree(draft)
+  {
+    @fail_if_edited("history.csv")
+    @fail_if_edited("held.csv")
+  } catch failure {
+    io.remove_tree(draft)
+    fail failure
+  }
+
   io.rename(draft, @committed_path())
-  _ = @finish_run(copy_in_runs: none)
+  _ = @finish_run(was_stopped: false) catch failure {
+    warn_of_deletions()
+    fail failure
+  }
+}
+
+fn warn_of_deletions() {
+  io.print_error(
+    "sequencer: warning: a stopped build's collections go out even if they've since been deleted "
+      + "from held.csv"
+  )
 }
 
 // Anything may have happened to runs/ since the run was committed. It may have been finished
 // already, and then come back with a backup, or the operator may have copied its files.
 fn Book.finish_stopped_run(self) {
+  // The warning comes first, since this command may be stopped too.
+  claim before Book.finish_run(_, _, _) { warn_of_deletions called }
+
   copy_in_runs = @find_copy_of_committed()
-  if @finish_run(copy_in_runs) is some(run) {
+  warn_of_deletions()
+  if @finish_run(was_stopped: true, copy_in_runs: copy_in_runs) is some(run) {
     io.print_error("sequencer: finished an earlier build, whose files are in {run}")
   } else if copy_in_runs is some(run) {
     io.print_error("sequencer: finished an earlier build, whose files were already in {run}")
@@ -278,9 +314,9 @@ fn Book.find_copy_of_committed(self) -> Path? {
 
 // This can be stopped anywhere and called again. The files come last, so that nobody can send one
 // that the history doesn't have. Returns the folder that it added to runs/, if any.
-fn Book.finish_run(self, copy_in_runs: Path?) -> Path? {
+fn Book.finish_run(self, was_stopped: Bool, copy_in_runs: Path? = none) -> Path? {
   // Each step is on the disk before the next one relies on it.
-  claim before Book.place_table(_, _) {
+  claim before Book.place_table(_, _, _) {
     io.sync(@folder) returned _ and not Book.place_files called
   }
 
@@ -288,7 +324,7 @@ fn Book.finish_run(self, copy_in_runs: Path?) -> Path? {
   claim never uses io.rename except [Book.place_table, Book.place_files, Book.drop_files]
 
   io.sync(@folder)  // The command that committed the run may have been stopped before its sync.
-  for name in table_names { @place_table(name) }
+  for name in table_names { @place_table(name, was_stopped) }
   io.make_folders(@runs_path())
   if copy_in_runs is some(folder) { @drop_files(folder) }
   run = @place_files()
@@ -298,7 +334,7 @@ fn Book.finish_run(self, copy_in_runs: Path?) -> Path? {
 }
 
 // The table is moved and not copied, so that it's never put in place again over a later edit.
-fn Book.place_table(self, name: Str) {
+fn Book.place_table(self, name: Str, was_stopped: Bool) {
   path: Path = "{@folder}/{name}"
   replacement: Path = "{@committed_path()}/{name}"
   if not io.exists(replacement) { return }
@@ -306,9 +342,10 @@ fn Book.place_table(self, name: Str) {
   // A run that an earlier release committed has no fingerprints.
   made_from: Path = "{@committed_path()}/{name}.replaces"
   if io.exists(made_from) {
-    // A power cut during the rename can leave the new table under both names.
+    // A power cut during the rename can leave the new table under both names. Otherwise they're
+    // alike only if the operator has deleted from held.csv just what the run files.
     now = fingerprint(path)
-    if now != io.read_text(made_from) and now != fingerprint(replacement) {
+    if now != io.read_text(made_from) and not (was_stopped and now == fingerprint(replacement)) {
       fail EditInTheWay { path, replacement }
     }
   }

@@ -45,6 +45,14 @@ fn stopped(exit_code: Int, message: Str) -> CommandResult {
   CommandResult { exit_code, stderr: "sequencer: {message}\n" }
 }
 
+const warning = "sequencer: warning: a stopped build's collections go out even if they've since "
+  + "been deleted from held.csv\n"
+
+// How a command ends if it leaves a committed build unfinished.
+fn warned(message: Str) -> CommandResult {
+  CommandResult { exit_code: 2, stderr: "{warning}sequencer: {message}\n" }
+}
+
 fn forgotten(how_many: Str, first: Str) -> CommandResult {
   stopped(
     1,
@@ -480,7 +488,7 @@ test "a name in runs/ that leaves no next number is pointed out, and loses no ru
     write_file(last, "")
     write_file("book/runs/9223372036854775808", "")  // This one is too large to be a run's number.
     expect run_command("build book due.csv")
-      == stopped(2, "no run's number can follow {last}, so rename it")
+      == warned("no run's number can follow {last}, so rename it")
     remove_file(last)
     expect run_command("build book due.csv").stdout
       .starts_with("no new files, and the latest are in book/runs/0001\n")
@@ -554,7 +562,7 @@ fn fail_a_build() {
   last = "book/runs/{Int.max_value()}"
   write_file(last, "")
   expect run_command("build book due.csv")
-    == stopped(2, "no run's number can follow {last}, so rename it")
+    == warned("no run's number can follow {last}, so rename it")
   remove_file(last)
 }
 
@@ -575,7 +583,7 @@ test "the next day's build tells of the failed one that it finishes" with scenar
     expect run_command("build book one.csv") == CommandResult {
       stdout: "book/runs/0002/2027-01-12_core_gym.json: 1 first, 0 recurring, 5 cents\n"
         + "held: 2 in book/held.csv\n",
-      stderr: "sequencer: finished an earlier build, whose files are in book/runs/0001\n",
+      stderr: "{warning}sequencer: finished an earlier build, whose files are in book/runs/0001\n",
     }
   })
 }
@@ -632,7 +640,7 @@ test "a stopped build is finished before the check, and so its files are checked
     write_file("book/history.csv", history)
     expect run_command("build book due.csv") == CommandResult {
       exit_code: 1,
-      stderr: "sequencer: finished an earlier build, whose files are in book/runs/0001\n"
+      stderr: "{warning}sequencer: finished an earlier build, whose files are in book/runs/0001\n"
         + forgotten("3 sent entries", "ann-2 in {sent_path}").stderr,
     }
   })
@@ -685,10 +693,9 @@ test "wherever a build is killed, no command undoes what's then edited by hand" 
     if next.exit_code == 0 { return }
 
     // It may stop if the edit was to the old file, but then its advice has to work.
-    expect next == stopped(
-      2,
+    expect next == warned(
       "{path} was edited before a build could replace it. "
-        + "Move {unfinished} over it, and make the edit again",
+        + "Move {unfinished} over it, and make the edit again"
     )
     write_file(path, read_file(unfinished) else panic("the advice names a file that's missing"))
     remove_file(unfinished)

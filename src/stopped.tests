@@ -36,7 +36,12 @@ fn with_book(scene: fn()) {
   scenarios.run(main.main, autostart: false, files: files, scene)
 }
 
-fn all_files() -> Map<Text, List<u8>> { main_host().edit_disk(disk => disk.files) }
+// The fake disk gives a name that starts with a NUL to a file that was deleted while it was open.
+fn all_files() -> Map<Text, List<u8>> {
+  var files = main_host().edit_disk(disk => disk.files)
+  files.retain((path, _) => not path.starts_with("\0"))
+  files
+}
 
 fn printed(stdout: Str) -> CommandResult { CommandResult { stdout } }
 
