@@ -275,6 +275,32 @@ test "without --today, the tables aren't read, and no date moves" with scenarios
   })
 }
 
+test "a build without --today can be repeated once a daily build has moved one of its rows"
+    with scenarios {
+  with_book(() => {
+    rows = "{due_header}ann-1,ann,gym,2027-01-14,core,2500\nann-2,ann,gym,2027-01-16,core,700\n"
+    write_file("due.csv", rows)
+    expect run_command("build book due.csv").exit_code == 0
+    write_file("results.csv", "id,outcome\nann-1,settled\n")
+    expect run_command("results book results.csv").exit_code == 0
+    expect run_command("build book --today 2027-01-15").stdout
+      .starts_with("book/runs/0002/2027-01-19_core_gym.json: 0 first, 1 recurring, 700 cents\n")
+
+    write_file("due.csv", "{rows}ann-3,ann,gym,2027-02-16,core,900\n")
+    expect run_command("build book due.csv") == printed("""
+      book/runs/0003/2027-02-16_core_gym.json: 0 first, 1 recurring, 900 cents
+      skipped: 2 already sent or listed twice
+
+      """)
+    write_file("later.csv", "{due_header}ann-2,ann,gym,2027-01-20,core,700\n")
+    expect_stopped(
+      "build book later.csv",
+      1,
+      "collection ann-2 was sent with other details, and a new attempt needs a new id",
+    )
+  })
+}
+
 // Holds one collection that will be moved, and one that will be overdue.
 fn hold_two() {
   write_file(
