@@ -61,6 +61,7 @@ data Sent {
 
 // `run_files` has the contents of each file that a build has reported, by its path. `filed` has
 // those files' entries in order, and `backups` has history.csv as it was before each command.
+// `builds` has each build that succeeded, with its rows.
 data Model {
   sent: List<Sent> = [],
   held: List<Listed> = [],
@@ -68,6 +69,7 @@ data Model {
   run_files: Map<Text, List<u8>> = Map(),
   filed: List<Filed> = [],
   backups: List<Text> = [],
+  builds: List<(Text, List<Listed>)> = [],
 }
 
 // What the files say of one collection.
@@ -160,7 +162,8 @@ fn list_rows(number: Int, rows: Rows, model: Model, today: time.Date? = none) ->
 fn play_build(number: Int, round: Round, edit model: Model) {
   listed = list_rows(number, round.rows, model)
   write_file("due.csv", "{due_header}\n" + listed.map(each => "{each.line()}\n").join(""))
-  build = run_command("build book due.csv --workers {round.workers}")
+  command = "build book due.csv --workers {round.workers}"
+  build = run_command(command)
 
   // A held collection that's listed twice may have been given two dates.
   if listed.any(a => listed.any(b => a.id == b.id and a != b)) {
@@ -169,6 +172,7 @@ fn play_build(number: Int, round: Round, edit model: Model) {
   }
 
   expect build.exit_code == 0
+  model.builds.push((command, listed))
   filed = read_filed(build.stdout, edit model)
   model.filed.extend(filed)
 
@@ -487,6 +491,7 @@ fn play_daily_build(number: Int, morning: Morning, today: time.Date, edit model:
   for each in expected.overdue { ending.push("overdue: {each.id}") }
 
   expect build.exit_code == 0
+  model.builds.push((command, listed))
   file_count = Set.of(expected.sent.map(sent => sent.listed.file())).size
   expect build.stdout.lines()[max(file_count, 1)..].map(line => "{line}") == ending
   filed = read_filed(build.stdout, edit model)
@@ -514,6 +519,25 @@ fn play_daily_build(number: Int, morning: Morning, today: time.Date, edit model:
   expect again.exit_code == 0 and again.stdout.starts_with("no new files")
 }
 
+// Runs each build again, both as it was and without the calendar. What's still held may go out.
+fn repeat_builds(edit model: Model) {
+  var sent_ids = Set.of(model.sent.map(sent => sent.listed.id))
+  for (command, listed) in copy model.builds {
+    write_file("due.csv", "{due_header}\n" + listed.map(each => "{each.line()}\n").join(""))
+    for again in [command, "build book due.csv"] {
+      // A row is later than what was sent only if another build has listed it with an earlier date.
+      history = saved_history()
+      is_later = listed.any(
+        each => history.lines()
+          .any(row => cell(row, :id) == each.id and cell(row, :date) < "{each.date}")
+      )
+      build = run_command(again)
+      expect build.exit_code == if is_later { 1 } else { 0 }
+      for entry in read_filed(build.stdout, edit model) { expect sent_ids.add(entry.id) }
+    }
+  }
+}
+
 fn play_mornings(mornings: [Morning]) {
   scenarios.run(main.main, autostart: false, () => {
     expect run_command("init book").exit_code == 0
@@ -531,6 +555,8 @@ fn play_mornings(mornings: [Morning]) {
       play_corrections(morning.round.corrections, edit model.sent)
       expect_book_agrees(model)
     }
+
+    repeat_builds(edit model)
   })
 }
 
