@@ -119,9 +119,10 @@ began. The first of these rows that fits says what becomes of it:
 | it has the earliest own date of those that are left on its mandate | sent as first |
 | none of those | held |
 
-What's sent has its bank date, in its file and in history.csv, and what's held keeps its own. So
-with `--today`, a row that differs from what was sent only by an earlier date is skipped as already
-sent. `moved` counts the entries whose bank date isn't their own, and `held` counts all of held.csv.
+What's sent has its bank date, in its file and in history.csv, and what's held keeps its own. So a
+row that differs from what was sent only by an earlier date is skipped as already sent, with or
+without `--today`. `moved` counts the entries whose bank date isn't their own, and `held` counts all
+of held.csv.
 
 A bad row in either table exits with 1, as does a scheme that's there twice, or a listed or held
 collection that hasn't been sent and whose scheme has no row. A missing schemes.csv exits with 2.
@@ -221,9 +222,9 @@ The proofs cover what the program decides, once it has read its input. Two jobs 
 - It does no writing but to save the history, and to clear up after a stopped build (see below).
 
 **A build without `--today`**
-- Each collection in the due files was sent before with the same details, or else is in exactly one
-  file or is held. A file has it with its own mandate, creditor, date, scheme and amount. Nothing
-  goes into a file that wasn't listed.
+- Each collection in the due files was sent before with the same details and no earlier date, or
+  else is in exactly one file or is held. A file has it with its own mandate, creditor, date, scheme
+  and amount. Nothing goes into a file that wasn't listed.
 - A held collection stays held until it's listed again.
 
 **A build with `--today`**
@@ -241,7 +242,8 @@ The proofs cover what the program decides, once it has read its input. Two jobs 
 **Every build**
 - No id goes into two entries, or is both filed and held, or is filed if it's in the history.
 - When a held collection is listed, only its date can differ. A row is refused for its id only if a
-  sent, held or listed collection has that id with other details.
+  sent, held or listed collection has that id with other details. Having been sent with a later date
+  doesn't count as that.
 - The workers share one history. They mark each entry as it says, hold a collection only if it says
   to, and add each entry to it once, with the same mark and amount. They add nothing else. It's only
   tested that this history starts as the book's, and keeps what they add.
@@ -271,7 +273,7 @@ exits with 1, may replace history.csv and held.csv, and add a folder to runs/ th
 - That exactly one of the workers gets a mandate's first, that its earliest collection does, and
   that the saved history agrees with the files. This is tried in simulated races, against a plain
   model, and on real cores.
-- That a build with `--today` can be repeated, even after a crash, and isn't refused.
+- That a build can be repeated, even after a crash or a daily build, and isn't refused.
 - The `moved` count, the order of the `overdue` lines, and who wins a tie for a first.
 - That a creditor gets one file for each date and scheme, and how it's named.
 - That the history, the held list and the files are saved together or not at all, through kills,

@@ -267,6 +267,8 @@ test "without --today, the tables aren't read, and no date moves" with scenarios
 
       """)
     write_file("due.csv", "{due_header}cy-2,cy,gym,2027-01-08,b2b,100\n")
+    expect run_command("build book due.csv").stdout.contains("skipped: 1 already sent")
+    write_file("due.csv", "{due_header}cy-2,cy,gym,2027-01-10,b2b,100\n")
     expect_stopped(
       "build book due.csv",
       1,

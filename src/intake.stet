@@ -35,13 +35,7 @@ pub spec fn is_due(
     or (held.get(collection.id) == collection and every row in listed { row.id != collection.id })
 }
 
-// `dates_move` says that a collection may have been sent with a later date than its own.
-pub fn select(
-  history: History,
-  held: Map<Id, Collection>,
-  listed: [Collection],
-  dates_move: Bool,
-) -> Intake {
+pub fn select(history: History, held: Map<Id, Collection>, listed: [Collection]) -> Intake {
   // Nothing that was sent is due again, and nothing is due that wasn't listed.
   claim if succeeds {
     every id, collection in result.due {
@@ -54,7 +48,7 @@ pub fn select(
     every collection in listed {
       result.due.get(collection.id) == collection
         or (history.records.get(collection.id) is some(sent)
-          and was_sent_as(collection, sent.collection, dates_move))
+          and was_sent_as(collection, sent.collection))
     }
   }
 
@@ -67,8 +61,7 @@ pub fn select(
   claim if fails {
     any row in listed {
       alters_held(held, row)
-        or (history.records.get(row.id) is some(sent)
-          and not was_sent_as(row, sent.collection, dates_move))
+        or (history.records.get(row.id) is some(sent) and not was_sent_as(row, sent.collection))
         or any other in listed { other.id == row.id and other != row }
     }
   }
@@ -97,7 +90,7 @@ pub fn select(
 
     invariant every row in listed[..at] {
       if history.records.get(row.id) is some(sent) {
-        was_sent_as(row, sent.collection, dates_move)
+        was_sent_as(row, sent.collection)
       } else {
         intake.due.get(row.id) == row
       }
@@ -111,10 +104,12 @@ pub fn select(
     }
 
     if history.records.get(id) is some(sent) {
-      was_moved = dates_move
-        and collection.date < sent.collection.date
-        and differ_only_in_date(collection, sent.collection)
-      if sent.collection != collection and not was_moved { fail IdInUse { id, owner: :sent } }
+      // A build by the calendar may have sent it with a later date than its own.
+      if collection.date > sent.collection.date
+          or not differ_only_in_date(collection, sent.collection) {
+        fail IdInUse { id, owner: :sent }
+      }
+
       intake.repeats += 1
     } else if intake.due.get(id) is some(twin) {
       if twin != collection { fail IdInUse { id, owner: :listed } }
@@ -133,9 +128,8 @@ pub fn select(
   intake
 }
 
-pub spec fn was_sent_as(row: Collection, sent: Collection, dates_move: Bool) -> Bool {
-  Collection { ..row, date: sent.date } == sent
-    and if dates_move { row.date <= sent.date } else { row.date == sent.date }
+pub spec fn was_sent_as(row: Collection, sent: Collection) -> Bool {
+  Collection { ..row, date: sent.date } == sent and row.date <= sent.date
 }
 
 spec fn alters_held(held: Map<Id, Collection>, row: Collection) -> Bool {

@@ -2,14 +2,10 @@ import ./collection { Record, Status }
 import ./samples { sample }
 
 // Selects after a run that sent the collection "sent", and held the collection "held".
-fn select_later(
-  listed: [Collection],
-  status: Status = :pending,
-  dates_move: Bool = false,
-) -> Intake {
+fn select_later(listed: [Collection], status: Status = :pending) -> Intake {
   var history = History.new()
   history.add(Record { collection: sample("sent", "m"), sequence: :first, status })
-  select(history, Map.of([sample("held", "m")], held => (held.id, held)), listed, dates_move)
+  select(history, Map.of([sample("held", "m")], held => (held.id, held)), listed)
 }
 
 test "a collection that was sent is never due again, whatever became of it" {
@@ -52,21 +48,20 @@ test "an id can't stand for two different collections" {
   }
 }
 
-test "where dates move, a row is a repeat if only its date is earlier than what was sent" {
-  intake = select_later([sample("sent", "m", day: each(1, 10, 11))], each(Status.all), true)
+test "a row is a repeat if only its date is earlier than what was sent" {
+  intake = select_later([sample("sent", "m", day: each(1, 10, 11))], each(Status.all))
   expect intake.due.is_empty() and intake.repeats == 1
 }
 
-test "it's refused with a later date, with another difference, or where dates don't move" {
-  (row, dates_move) = each(
-    (sample("sent", "m", day: 12), true),
-    (sample("sent", "other", day: 10), true),
-    (sample("sent", "m", creditor: "other", day: 10), true),
-    (sample("sent", "m", day: 10, scheme: "other"), true),
-    (sample("sent", "m", day: 10, amount_cents: 101), true),
-    (sample("sent", "m", day: 10), false),
+test "it's refused with a later date, or with another difference" {
+  row = each(
+    sample("sent", "m", day: 12),
+    sample("sent", "other", day: 10),
+    sample("sent", "m", creditor: "other", day: 10),
+    sample("sent", "m", day: 10, scheme: "other"),
+    sample("sent", "m", day: 10, amount_cents: 101),
   )
-  expect select_later([row], dates_move: dates_move) fails IdInUse { id: "sent", owner: :sent }
+  expect select_later([row]) fails IdInUse { id: "sent", owner: :sent }
 }
 
 test "what's held is listed too, unless a listed row takes its place" {

@@ -29,7 +29,7 @@ pub fn make(
   claim if succeeds and calendar is none {
     every collection in listed {
       if history.records.get(collection.id) is some(sent) {
-        sent.collection == collection
+        intake.was_sent_as(collection, sent.collection)
       } else {
         times_filed(result.files, collection) + result.held.count_of(collection) == 1
       }
@@ -74,7 +74,7 @@ pub fn make(
     every own: Collection {
       if is_due(earlier_held, listed, own) {
         if history.records.get(own.id) is some(sent) {
-          intake.was_sent_as(own, sent.collection, true)
+          intake.was_sent_as(own, sent.collection)
         } else {
           result.held.count_of(own) == 1 or any dated: Collection {
             times_filed(result.files, dated) == 1 and is_dated(bank, history, own, dated)
@@ -124,8 +124,7 @@ pub fn make(
       == if calendar is none { given.has(own) } else { is_due(earlier_held, given, own) }
   }
 
-  Intake { due, held: unlisted, repeats } =
-    intake.select(history, earlier_held, rows, dates_move: calendar is not none)
+  Intake { due, held: unlisted, repeats } = intake.select(history, earlier_held, rows)
   prove calendar is none or unlisted.is_empty()
 
   _ = take rows  // This is freed before the workers start, when the most memory is in use.
