@@ -1,5 +1,5 @@
 // These tests give the commands input that's cut short, on a simulated machine.
-import server/scenarios { CommandResult, main_host, run_command, write_file }
+import server/scenarios { CommandResult, main_host, read_file, run_command, write_file }
 import ./main
 
 const due_header = "id,mandate,creditor,date,scheme,amount_cents"
@@ -61,5 +61,50 @@ test "a header with no rows, and the other tables, need no line break" with scen
     expect run_command("build book none.csv --today 2027-01-07")
       == CommandResult { stdout: "no new files\n" }
     expect run_command("{each("results", "correct")} book results.csv").exit_code == 0
+  })
+}
+
+const columns: List<Text> = ["id", "mandate", "creditor", "date", "scheme", "amount_cents"]
+
+const rows: List<List<Text>> = [
+  ["ann-12", "ann", "gym", "2027-01-14", "core", "2500"],
+  ["bö-12", `"bö, ltd"`, "café", "2027-01-18", "core", "700"],
+]
+
+// Any column can come last, and most would still be valid without their last characters.
+fn line_of(cells: [Text], last_column: Int) -> Text {
+  (cells[last_column + 1..] + cells[..=last_column]).join(",")
+}
+
+test "wherever a file of collections is cut, only its whole rows are filed, or it's refused"
+    with scenarios {
+  set_time_limit(120s)
+  (last_column, line_break) = (each(0..columns.size), each("\n", "\r\n"))
+  (path, command) =
+    each(("due.csv", "build book due.csv"), ("book/held.csv", "build book --today 2027-01-07"))
+  header = line_of(columns, last_column) + line_break
+  whole = header + rows.map(row => line_of(row, last_column) + line_break).join("")
+  with_book(
+    () => for size in header.size..=whole.size {
+      kept = whole.bytes[..size]
+      write_file(path, kept)
+      if not kept.ends_with("\n") {
+        expect_cut_short(command, path)
+        continue
+      }
+
+      expect run_command(command).exit_code == 0
+      whole_rows = rows[..kept.count(byte => byte == '\n') - 1]
+      expect read_file("book/history.csv")
+        == history_header + whole_rows.map(row => "{row.join(",")},first,pending\n").join("")
+    }
+  )
+}
+
+test "a file in another encoding is still refused for that" with scenarios {
+  with_book(() => {
+    write_file("due.csv", [0xff, 0xfe, 'i', 0, '\n', 0, 'a', 0, '\n', 0])
+    expect run_command("build book due.csv")
+      == CommandResult { exit_code: 2, stderr: "sequencer: due.csv: it isn't UTF-8 text\n" }
   })
 }
