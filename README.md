@@ -53,6 +53,10 @@ mandates, and each gets its own first. The book is a folder:
   (`pending` or an outcome). If you already collect on some mandates, add their past collections
   before the first build, or they'll be marked first.
 
+A build refuses a due file or held.csv whose last row has no line break after it, since the file may
+be cut short. **A cut between rows isn't noticed.** A header with no rows, and the other tables, need
+no line break at the end.
+
 The exit code is 1 if an input was refused and nothing changed, 2 for a wrong command line or a file
 that can't be read or written, and 3 if the work was done but its report was lost. After a crash or
 a failed write, run the same command again. It finishes the work, and sends nothing twice. Do that
@@ -293,8 +297,8 @@ exits with 1, may replace history.csv and held.csv, and add a folder to runs/ th
 - That `results` takes in and saves all of a file's results or none, and what `status` lists.
 - That a file's corrections are saved together or not at all, through kills, power cuts and disk
   failures, that saving them leaves held.csv and runs/ alone, and the two counts.
-- Reading and writing CSV, which rows are refused, the reports, and whether a failure exits with 1
-  or 2.
+- Reading and writing CSV, which rows are refused, that a file that's cut inside a row is, the
+  reports, and whether a failure exits with 1 or 2.
 
 ## What's checked at run time
 - The ids, dates and amounts in every input, as it's read, and that history.csv has no repeated id

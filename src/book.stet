@@ -118,7 +118,7 @@ pub fn Book.read_held(edit self) -> Map<Id, Collection> {
   }
 
   @as_read["held.csv"] = fingerprint(@held_path())
-  if io.exists(@held_path()) { read_table(@held_path(), tables.read_held) } else { Map() }
+  if io.exists(@held_path()) { read_collections(@held_path(), tables.read_held) } else { Map() }
 }
 
 pub fn Book.read_calendar(self, today: time.Date) -> Calendar {
@@ -407,6 +407,24 @@ fn highest_number(names: [Text]) -> Int? {
 }
 
 pub fn read_table<T: Owned>(path: Path, parse: fn(Str) -> T fails BadTable) -> T {
-  text = io.read_text(path)
+  parse_table(path, io.read(path), parse)
+}
+
+// Reads a due file or held.csv. An amount or an id that has lost its end would still be valid.
+pub fn read_collections<T: Owned>(path: Path, parse: fn(Str) -> T fails BadTable) -> T {
+  contents = io.read(path)
+  if tables.may_be_cut_short(contents) {
+    fail BadFile {
+      path,
+      message: "its last row has no line break after it, so the file may be cut short, "
+        + "or may just need a line break",
+    }
+  }
+
+  parse_table(path, contents, parse)
+}
+
+fn parse_table<T: Owned>(path: Path, contents: [u8], parse: fn(Str) -> T fails BadTable) -> T {
+  text = contents.utf8() else fail io.error(path, :not_utf8)
   parse(text) catch bad { fail BadFile { path, message: bad.message } }
 }

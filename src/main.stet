@@ -155,7 +155,7 @@ fn read_due(files: [cli.File]) -> List<Collection> {
     }
   }
 
-  files.flat_map(file => book.read_table(file.path(), tables.read_collections))
+  files.flat_map(file => book.read_collections(file.path(), tables.read_collections))
 }
 
 // Names the latest run even if it isn't this one, as the report of a stopped run was never seen.

@@ -25,6 +25,13 @@ pub data BadTable { message: Text }
 // How many of the bank's results changed the history, and how many it had already.
 pub data ResultCounts { new: Int = 0, known: Int = 0 }
 
+// Says whether a table has rows, and the last has no line break after it. It takes bytes, since a
+// cut can be inside a character, but doesn't judge a file that's in another encoding.
+pub fn may_be_cut_short(contents: [u8]) -> Bool {
+  if contents.ends_with("\n") or contents.trim_partial_char().utf8() is none { return false }
+  (contents.strip_prefix("\u{feff}") else contents).trim_start().has('\n')
+}
+
 pub fn read_collections(text: Str) -> List<Collection> {
   var collections = List<Collection>()
   each_row<Collection>(text, (collection, _) => collections.push(collection))
