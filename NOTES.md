@@ -111,3 +111,7 @@ None.
 - A table that has changed since a backup of a stopped build counts as edited, once that backup is
   copied over the book. That's so even if the build's files are already a run.
 - A command waits while another is using the book.
+- A pipe or a terminal is read to its end before the command looks at the book, even if the book
+  turns out not to be one. Several are read in the order given. A plain file is read with the book
+  locked, so a build of the book's own held.csv gets it as the last command left it. A copy of
+  held.csv, in a pipe or another file, lists its rows again, even any that have since been deleted.

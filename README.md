@@ -53,6 +53,9 @@ mandates, and each gets its own first. The book is a folder:
   (`pending` or an outcome). If you already collect on some mandates, add their past collections
   before the first build, or they'll be marked first.
 
+A file that you give to `build`, `results` or `correct` may be a pipe, such as /dev/stdin, even if
+it's fed by another command on the same book.
+
 A build refuses a due file or held.csv whose last row has no line break after it, since the file may
 be cut short. **A cut between rows isn't noticed.** A header with no rows, and the other tables, need
 no line break at the end.
@@ -267,6 +270,8 @@ The proofs cover what the program decides, once it has read its input. Two jobs 
 **The commands**
 - Every command but `init` removes and changes nothing until it has found the folder's history.csv.
   `missing` changes nothing but to clear up after a stopped build.
+- No command takes in a pipe once it has begun to open the book. Telling a pipe from a plain file is
+  only tested.
 - The exit code is 3 exactly when the work was done and its report couldn't be written. After 1 the
   command has saved none of its own work.
 

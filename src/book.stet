@@ -22,7 +22,8 @@ import ./bank_file { BankFile }
 import ./calendar { Calendar }
 import ./collection { Collection, Id, Record }
 import ./history { History }
-import ./tables { BadTable }
+import ./input { BadFile, in_book }
+import ./tables
 import ./workers { BuiltFile }
 
 // No other command can use the book while this value lives.
@@ -33,9 +34,6 @@ pub unique type Book {
 }
 
 const table_names: List<Text> = ["history.csv", "held.csv"]
-
-// A file that could be read, but whose contents can't be accepted.
-pub data BadFile { path: Path, message: Text }
 
 // A committed run can't be finished, since that would undo an edit to `path`.
 pub data EditInTheWay { path: Path, replacement: Path }
@@ -101,7 +99,7 @@ fn history_path(folder: Path) -> Path { "{folder}/history.csv" }
 
 pub fn Book.read_history(edit self) -> History {
   @as_read["history.csv"] = fingerprint(history_path(@folder))
-  read_table(history_path(@folder), tables.read_history)
+  in_book(history_path(@folder)).read_table(tables.read_history)
 }
 
 pub fn Book.save_history(self, history: History) {
@@ -118,13 +116,22 @@ pub fn Book.read_held(edit self) -> Map<Id, Collection> {
   }
 
   @as_read["held.csv"] = fingerprint(@held_path())
-  if io.exists(@held_path()) { read_collections(@held_path(), tables.read_held) } else { Map() }
+  if io.exists(@held_path()) {
+    in_book(@held_path()).read_collections(tables.read_held)
+  } else {
+    Map()
+  }
 }
 
 pub fn Book.read_calendar(self, today: time.Date) -> Calendar {
-  schemes = read_table("{@folder}/schemes.csv", tables.read_schemes)
+  schemes = in_book("{@folder}/schemes.csv").read_table(tables.read_schemes)
   closed_path: Path = "{@folder}/closed.csv"
-  closed = if io.exists(closed_path) { read_table(closed_path, tables.read_closed) } else { [] }
+  closed = if io.exists(closed_path) {
+    in_book(closed_path).read_table(tables.read_closed)
+  } else {
+    []
+  }
+
   Calendar.new(today, schemes, closed)
 }
 
@@ -404,27 +411,4 @@ fn highest_number(names: [Text]) -> Int? {
   }
 
   names.filter_map(name => name.parse_digits(10)).max()
-}
-
-pub fn read_table<T: Owned>(path: Path, parse: fn(Str) -> T fails BadTable) -> T {
-  parse_table(path, io.read(path), parse)
-}
-
-// Reads a due file or held.csv. An amount or an id that has lost its end would still be valid.
-pub fn read_collections<T: Owned>(path: Path, parse: fn(Str) -> T fails BadTable) -> T {
-  contents = io.read(path)
-  if tables.may_be_cut_short(contents) {
-    fail BadFile {
-      path,
-      message: "its last row has no line break after it, so the file may be cut short, "
-        + "or may just need a line break",
-    }
-  }
-
-  parse_table(path, contents, parse)
-}
-
-fn parse_table<T: Owned>(path: Path, contents: [u8], parse: fn(Str) -> T fails BadTable) -> T {
-  text = contents.utf8() else fail io.error(path, :not_utf8)
-  parse(text) catch bad { fail BadFile { path, message: bad.message } }
 }

@@ -6,9 +6,10 @@ import system
 import time
 import ./audit
 import ./bank_file { TotalTooLarge }
-import ./book { AlreadyFiled, BadFile, EditInTheWay, Missing, NoNextRun }
+import ./book { AlreadyFiled, EditInTheWay, Missing, NoNextRun }
 import ./calendar { UnknownScheme }
 import ./collection { Collection }
+import ./input { BadFile, Input }
 import ./intake { IdInUse }
 import ./plan
 import ./tables
@@ -24,6 +25,9 @@ claim never uses files except [
   book.Book.save_history,
   book.Book.save_run,
 ]
+
+// No command waits for its input while it has the book, since another may need that to write it.
+claim before input.receive(_) { book.open never called }
 
 // Builds direct debit files, and marks each collection as the first on its mandate or recurring.
 data Options { command: Command }
@@ -55,12 +59,7 @@ fn init(folder: Path) -> Text {
   ""
 }
 
-fn build(
-  folder: Path,
-  due_files: [cli.File],
-  today: time.Date?,
-  worker_count: WorkerCount,
-) -> Text {
+fn build(folder: Path, due_files: [Input], today: time.Date?, worker_count: WorkerCount) -> Text {
   // The plan is made from all that the book and the due files hold, and is saved as it is.
   claim before plan.make(history, held, listed, _, _) {
     (last book.Book.read_history returned in_book and identical(in_book, history))
@@ -140,7 +139,7 @@ fn build(
   report
 }
 
-fn read_due(files: [cli.File]) -> List<Collection> {
+fn read_due(files: [Input]) -> List<Collection> {
   claim if succeeds { tables.read_collections.calls.size == files.size }
   claim if succeeds {
     every tables.read_collections(_) returned rows {
@@ -155,7 +154,7 @@ fn read_due(files: [cli.File]) -> List<Collection> {
     }
   }
 
-  files.flat_map(file => book.read_collections(file.path(), tables.read_collections))
+  files.flat_map(file => file.read_collections(tables.read_collections))
 }
 
 // Names the latest run even if it isn't this one, as the report of a stopped run was never seen.
@@ -170,15 +169,15 @@ fn describe_files(files: [BuiltFile], latest_run: Path?) -> Text {
     .join("")
 }
 
-fn take_results(folder: Path, results: Path) -> Text {
+fn take_results(folder: Path, results: Input) -> Text {
   var opened = book.open(folder)
   var history = opened.read_history()
-  counts = book.read_table(results, text => tables.apply_results(text, edit history))
+  counts = results.read_table(text => tables.apply_results(text, edit history))
   opened.save_history(history)
   "results: {counts.new} new, {counts.known} already known\n"
 }
 
-fn correct(folder: Path, file: Path) -> Text {
+fn correct(folder: Path, file: Input) -> Text {
   // What's saved is the book's history with all of the file's corrections, and no other change.
   claim before book.Book.save_history(_, saved) {
     last book.Book.read_history returned in_book
@@ -191,9 +190,9 @@ fn correct(folder: Path, file: Path) -> Text {
 
   var opened = book.open(folder)
   var history = opened.read_history()
-  corrections = book.read_table(file, tables.read_corrections)
+  corrections = file.read_table(tables.read_corrections)
   changed = history.correct(corrections) catch bad {
-    fail BadFile { path: file, message: "collection {bad.id} {bad.fault.message}" }
+    fail BadFile { path: file.path, message: "collection {bad.id} {bad.fault.message}" }
   }
 
   opened.save_history(history)
@@ -216,10 +215,12 @@ fn list_missing(folder: Path) -> Text {
 fn run(command: Command) -> Text {
   match command {
     :init(folder) => init(folder.path())
-    :build(folder, options) =>
-      build(folder.path(), options.due, options.today, options.workers else cores.count())
-    :results(folder, file) => take_results(folder.path(), file.path())
-    :correct(folder, file) => correct(folder.path(), file.path())
+    :build(folder, options) => {
+      due_files = options.due.map(file => input.receive(file.path()))
+      build(folder.path(), due_files, options.today, options.workers else cores.count())
+    }
+    :results(folder, file) => take_results(folder.path(), input.receive(file.path()))
+    :correct(folder, file) => correct(folder.path(), input.receive(file.path()))
     :status(folder) => status(folder.path())
     :missing(folder) => list_missing(folder.path())
   }

@@ -588,7 +588,7 @@ test "the next day's build tells of the failed one that it finishes" with scenar
   })
 }
 
-const most_file_operations = 225  // More than any command here makes.
+const most_file_operations = 240  // More than any command here makes.
 
 // Runs the command, and calls `interrupt` with its process just before the given file operation.
 fn run_interrupted(command: Str, operation: Int, interrupt: concurrent fn(Int)) {
