@@ -60,8 +60,8 @@ None.
 - A wrong command line is refused before the check against runs/, and all else after it.
 - A CSV file has exactly the documented columns, in any order. One bad row refuses the whole
   command.
-- A line break is LF or CR LF. A due file or held.csv whose last row has none is refused as cut short
-  before any of its rows is judged, even if it ends inside a character.
+- A line break is LF or CR LF. A due file or held.csv whose last row has none is refused as cut
+  short before any of its rows is judged, even if it ends inside a character.
 - A row that was sent before, or is listed twice, is skipped and counted. With any other details
   its id is refused, so a new attempt after a return or a rejection needs a new id.
 - A row that differs from what was sent only by an earlier date is skipped too. One with a later

@@ -57,8 +57,8 @@ A file that you give to `build`, `results` or `correct` may be a pipe, such as /
 it's fed by another command on the same book.
 
 A build refuses a due file or held.csv whose last row has no line break after it, since the file may
-be cut short. **A cut between rows isn't noticed.** A header with no rows, and the other tables, need
-no line break at the end.
+be cut short. **A cut between rows isn't noticed.** A header with no rows, and the other tables,
+need no line break at the end.
 
 The exit code is 1 if an input was refused and nothing changed, 2 for a wrong command line or a file
 that can't be read or written, and 3 if the work was done but its report was lost. After a crash or
@@ -169,15 +169,19 @@ next command finishes it, after comparing its files with the sent files in runs/
 finishes it, or stops for an edit in its way, warns of that on standard error. An edit in the very
 moment that a build replaces a table can be lost with no warning.
 
-If its files are already there as a run, as after a backup is copied over the book, no folder is added. If
-one of their ids is in a sent file in any other way, every command exits with 2, and names the id
-and the file. Then:
+If its files are already there as a run, as after a backup is copied over the book, no folder is
+added. If one of their ids is in a sent file in any other way, every command exits with 2, and names
+the id and the file. Then:
 - **If that file hasn't gone to the bank,** move it out of the book, and run the command again. If
   it has collections of another build, delete those from history.csv, and list them again.
 - **If it has gone,** move .committed out of the book instead. Its files/ folder has the stopped
   build's collections. Delete from history.csv those that are in no sent file, and put back any rows
   that `missing` lists (see below). Then list all of that build's collections again, both those in
-  its files and those in its due files. What has gone is skipped.
+  its files and those in its due files. What has gone is skipped, or is refused if it went with
+  other details, and then has to be left out.
+
+A sent file that's damaged or can't be read keeps the build from being finished too, since it may
+have one of the ids.
 
 ## If the history forgets what was sent
 That can happen when an older history.csv is put back, or a spreadsheet saves the id `001` as `1`.
@@ -249,8 +253,8 @@ The proofs cover what the program decides, once it has read its input. Two jobs 
 **Every build**
 - No id goes into two entries, or is both filed and held, or is filed if it's in the history.
 - When a held collection is listed, only its date can differ. A row is refused for its id only if a
-  sent, held or listed collection has that id with other details. Having been sent with a later date
-  doesn't count as that.
+  sent, held or listed collection has that id with other details, and never just because it was sent
+  with a later date.
 - The workers share one history. They mark each entry as it says, hold a collection only if it says
   to, and add each entry to it once, with the same mark and amount. They add nothing else. It's only
   tested that this history starts as the book's, and keeps what they add.
@@ -270,8 +274,6 @@ The proofs cover what the program decides, once it has read its input. Two jobs 
 **The commands**
 - Every command but `init` removes and changes nothing until it has found the folder's history.csv.
   `missing` changes nothing but to clear up after a stopped build.
-- No command takes in a pipe once it has begun to open the book. Telling a pipe from a plain file is
-  only tested.
 - The exit code is 3 exactly when the work was done and its report couldn't be written. After 1 the
   command has saved none of its own work.
 
@@ -290,10 +292,11 @@ exits with 1, may replace history.csv and held.csv, and add a folder to runs/ th
   turns.
 - Which files count as sent, the number and order of the missing entries, what `missing` prints, and
   that the repair restores the book.
-- That finishing a stopped build files nothing that's in a sent file, and adds no folder if its files
-  are already a run.
+- That finishing a stopped build files nothing that's in a sent file, and adds no folder if its
+  files are already a run.
 - That a row that's deleted from held.csv, during a build or after a stopped one, isn't filed
   without a warning.
+- That two commands on one book both end when one is piped into the other.
 - That the check never refuses a book that only this program has changed, even after a crash.
 - That an edit by hand isn't saved over, anywhere in history.csv or held.csv, that the history's
   permissions are kept, that a command names the run that it finishes for another, and that `init`
@@ -302,8 +305,9 @@ exits with 1, may replace history.csv and held.csv, and add a folder to runs/ th
 - That `results` takes in and saves all of a file's results or none, and what `status` lists.
 - That a file's corrections are saved together or not at all, through kills, power cuts and disk
   failures, that saving them leaves held.csv and runs/ alone, and the two counts.
-- Reading and writing CSV, which rows are refused, that a file that's cut inside a row is, the
-  reports, and whether a failure exits with 1 or 2.
+- That a due file or held.csv that's cut inside a row is refused.
+- Reading and writing CSV, which rows are refused, the reports, and whether a failure exits with 1
+  or 2.
 
 ## What's checked at run time
 - The ids, dates and amounts in every input, as it's read, and that history.csv has no repeated id
