@@ -22,8 +22,9 @@ None.
     about one id.
 11. With `--today`, every entry is dated on an open day, with the lead for the mark that it really
     has, within `max_ahead` and `max_late`, and never before its own date.
-12. Running the same build again, even after a crash or a daily build, isn't refused and sends
-    nothing twice.
+12. Running the same build again, even after a crash or a daily build, sends nothing twice and isn't
+    refused. The exception is a row that it held, and that has since gone with an earlier date. That
+    is refused, like any row with a later date than what was sent.
 13. A correction changes only the status of the collections that it lists. Their details and marks,
     held.csv and runs/ stay as they were.
 14. All of a file's corrections are saved or none, even after a crash, and giving the same file
@@ -64,8 +65,7 @@ None.
   short before any of its rows is judged, even if it ends inside a character.
 - A row that was sent before, or is listed twice, is skipped and counted. With any other details
   its id is refused, so a new attempt after a return or a rejection needs a new id.
-- A row that differs from what was sent only by an earlier date is skipped too. One with a later
-  date is refused, even in a repeated build whose held row was since given an earlier date and sent.
+- A row that differs from what was sent only by an earlier date is skipped too.
 - With `--today`, a row of held.csv whose id was sent is skipped or refused as a listed one would
   be. One that's skipped leaves held.csv.
 - A held collection can be listed with another date. To change anything else, edit held.csv.

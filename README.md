@@ -131,6 +131,10 @@ row that differs from what was sent only by an earlier date is skipped as alread
 without `--today`. `moved` counts the entries whose bank date isn't their own, and `held` counts all
 of held.csv.
 
+A row with a later date than what was sent is refused. That can happen when you repeat a build whose
+held row has since gone with an earlier date. **Leave that row out.** The message speaks of a new
+id, but that would charge it twice.
+
 A bad row in either table exits with 1, as does a scheme that's there twice, or a listed or held
 collection that hasn't been sent and whose scheme has no row. A missing schemes.csv exits with 2.
 
