@@ -61,6 +61,42 @@ fn forgotten(how_many: Str, first: Str) -> CommandResult {
   )
 }
 
+test "a new book goes through a build, its results, a build of what's held and a wrong correction"
+    with scenarios {
+  scenarios.run(main, autostart: false, () => {
+    expect run_command("init book") == printed("")
+    expect run_command("init book") == stopped(2, "book/history.csv: it already exists")
+
+    write_file(
+      "due.csv",
+      """
+        amount_cents,id,mandate,creditor,date,scheme
+        700,ann-2,ann,pool,2027-01-18,core
+        2500,ann-1,ann,gym_east,2027-01-11,core
+        900,big-1,Ann,"Spa, Ltd",2027-01-11,b2b
+        2500,ann-1,ann,gym_east,2027-01-11,core
+
+        """,
+    )
+    expect run_command("build book due.csv --workers 3") == printed("""
+      book/runs/0001/2027-01-11_b2b_Spa%2C%20Ltd.json: 1 first, 0 recurring, 900 cents
+      book/runs/0001/2027-01-11_core_gym%5Feast.json: 1 first, 0 recurring, 2500 cents
+      skipped: 1 already sent or listed twice
+      held: 1 in book/held.csv
+
+      """)
+
+    write_file("results.csv", "id,outcome\nann-1,returned\nbig-1,settled\nann-1,settled\n")
+    expect run_command("results book results.csv") == printed("results: 2 new, 1 already known\n")
+    expect run_command("build book book/held.csv")
+      == printed("book/runs/0002/2027-01-18_core_pool.json: 1 first, 0 recurring, 700 cents\n")
+
+    write_file("fix.csv", "id,outcome\nbig-1,returned\nann-1,pending\n")
+    expect run_command("correct book fix.csv")
+      == stopped(1, "fix.csv: collection ann-1 would be a second pending first on its mandate")
+  })
+}
+
 test "init starts an empty book, and never replaces a history" with scenarios {
   with_book(() => {
     expect run_command("init fresh") == printed("")

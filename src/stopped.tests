@@ -103,6 +103,40 @@ test "one that has only some of its files in runs/ stops a command, which names 
   })
 }
 
+test "a stopped build that has no fingerprints, as an earlier release left it, is finished"
+    with scenarios {
+  with_book(() => {
+    commit_ann()
+    for name in ["history.csv", "held.csv"] { remove_file("book/.committed/{name}.replaces") }
+
+    // Nothing says which held.csv that build read, so any is replaced.
+    if each(false, true) { write_file("book/held.csv", due_header + ann_due) }
+    expect run_command("status book") == CommandResult {
+      stdout: "mandate,next,pending\nann,held,1\n",
+      stderr: "{warning}sequencer: finished an earlier build, whose files are in book/runs/0001\n",
+    }
+
+    expect read_file("book/runs/0001/{ann_name}") == ann_file
+    expect read_file("book/held.csv") == due_header
+    expect not all_files().any((path, _) => path.starts_with("book/."))
+  })
+}
+
+test "a held.csv that's made after a build was stopped keeps it from being finished"
+    with scenarios {
+  with_book(() => {
+    commit_ann()
+    write_file("book/held.csv", due_header + bo_due)
+    expect run_command("status book") == CommandResult {
+      exit_code: 2,
+      stderr: "{warning}sequencer: book/held.csv was edited before a build could replace it. "
+        + "Move book/.committed/held.csv over it, and make the edit again\n",
+    }
+
+    expect read_file("book/held.csv") == due_header + bo_due and times_filed("ann-1") == 0
+  })
+}
+
 fn times_filed(id: Str) -> Int {
   all_files()
     .count((path, contents) => path.starts_with("book/runs/") and contents.contains("\"{id}\""))
