@@ -6,7 +6,7 @@ import system
 import time
 import ./audit
 import ./bank_file { TotalTooLarge }
-import ./book { AlreadyFiled, EditInTheWay, Missing, NoNextRun }
+import ./book/book { AlreadyFiled, EditInTheWay, Missing, NoNextRun }
 import ./calendar { UnknownScheme }
 import ./collection { Collection }
 import ./input { BadFile, Input }

@@ -1,8 +1,4 @@
-// A book is the folder that holds all that's kept between commands:
-//
-//     history.csv   every collection that went into a file, and what became of it
-//     held.csv      the collections that wait for a pending first, or for a date that works
-//     runs/0001/    the files that one run built for the bank
+// Opens a book, reads it and saves it. layout.stet says what a book holds.
 //
 // A run has to change all three or none. So it's written to .draft/, and committed by renaming that
 // to .committed/. Only then are its parts put in place, by the next command if this one is stopped.
@@ -10,30 +6,27 @@
 // The operator may edit the two tables at any time. An edit before the commit calls the run off,
 // but after that its files are bound to go out. Beside each new table, NAME.replaces has the
 // fingerprint of the one that it was made from, and it replaces no other.
-//
-// A book may have the bank's calendar too, in schemes.csv and closed.csv, which are only ever read.
 import fnv
 import io
 import json
 import system
 import time
-import ./audit
-import ./bank_file { BankFile }
-import ./calendar { Calendar }
-import ./collection { Collection, Id, Record }
-import ./history { History }
-import ./input { BadFile, in_book }
-import ./tables
-import ./workers { BuiltFile }
+import ../audit
+import ../bank_file { BankFile }
+import ../calendar { Calendar }
+import ../collection { Collection, Id, Record }
+import ../history { History }
+import ../input { BadFile, in_book }
+import ../tables
+import ../workers { BuiltFile }
+import ./layout { Layout, Table }
 
 // No other command can use the book while this value lives.
 pub unique type Book {
-  folder: Path,
+  layout: Layout,
   lock: io.Lock,
-  as_read: Map<Text, Text> = Map(),  // The fingerprint of each table that was read, by its name.
+  as_read: Map<Table, Text> = Map(),  // The fingerprint of each table that was read.
 }
-
-const table_names: List<Text> = ["history.csv", "held.csv"]
 
 // A committed run can't be finished, since that would undo an edit to `path`.
 pub data EditInTheWay { path: Path, replacement: Path }
@@ -49,12 +42,14 @@ pub data Missing { row: Record, file: Path }
 // Fails if the folder has any part of a book. An empty history beside old runs would have their
 // collections sent again.
 pub fn create(folder: Path) {
-  for name in table_names + ["runs", ".draft", ".committed"] {
-    if io.exists("{folder}/{name}") { fail io.error("{folder}/{name}", :exists) }
+  layout = Layout { folder }
+  folders: List<Path> = [layout.runs(), layout.draft().folder, layout.committed().folder]
+  for path in Table.all.map(table => layout.confined_table(table)) + folders {
+    if io.exists(path) { fail io.error(path, :exists) }
   }
 
   io.make_folders(folder)
-  io.save_new(history_path(folder), tables.write_history(History.new()))
+  io.save_new(layout.table(:history), tables.write_history(History.new()))
 }
 
 // Waits for any other command that has the book open, and clears up after one that was stopped.
@@ -65,18 +60,19 @@ pub fn open(folder: Path) -> Book {
   claim if succeeds { has_found_history(folder) }
   claim never uses files except [files.read, io.lock, io.remove_tree, Book.finish_stopped_run]
 
-  opened = Book { folder, lock: io.lock("{folder}/") }
+  layout = Layout { folder }
+  opened = Book { layout, lock: io.lock("{folder}/") }
 
-  history = history_path(folder)
+  history = layout.table(:history)
   if not io.exists(history) { fail io.error(history, :missing) }
 
-  if io.exists(opened.draft_path()) { io.remove_tree(opened.draft_path()) }
-  if io.exists(opened.committed_path()) { opened.finish_stopped_run() }
+  if io.exists(layout.draft().folder) { io.remove_tree(layout.draft().folder) }
+  if io.exists(layout.committed().folder) { opened.finish_stopped_run() }
   opened
 }
 
 spec fn has_found_history(folder: Path) -> Bool {
-  any io.exists(path) returned true { path == history_path(folder) }
+  any io.exists(path) returned true { path == Layout { folder }.table(:history) }
 }
 
 fn fingerprint(path: Path) -> Text {
@@ -86,36 +82,34 @@ fn fingerprint(path: Path) -> Text {
   hash.hex(16)
 }
 
-fn Book.fingerprint_as_read(self, name: Str) -> Text {
-  @as_read.get(name) else panic("a table is read before it's replaced")
+fn Book.fingerprint_as_read(self, table: Table) -> Text {
+  @as_read.get(table) else panic("a table is read before it's replaced")
 }
 
-fn Book.fail_if_edited(self, name: Str) {
-  path: Path = "{@folder}/{name}"
-  if fingerprint(path) != @fingerprint_as_read(name) { fail io.error(path, :changed) }
+fn Book.fail_if_edited(self, table: Table) {
+  path = @layout.confined_table(table)
+  if fingerprint(path) != @fingerprint_as_read(table) { fail io.error(path, :changed) }
 }
-
-fn history_path(folder: Path) -> Path { "{folder}/history.csv" }
 
 pub fn Book.read_history(edit self) -> History {
-  @as_read["history.csv"] = fingerprint(history_path(@folder))
-  in_book(history_path(@folder)).read_table(tables.read_history)
+  @as_read[:history] = fingerprint(@layout.table(:history))
+  in_book(@layout.table(:history)).read_table(tables.read_history)
 }
 
 pub fn Book.save_history(self, history: History) {
   contents = tables.write_history(history)
-  @fail_if_edited("history.csv")
-  io.save(history_path(@folder), contents)
+  @fail_if_edited(:history)
+  io.save(@layout.table(:history), contents)
 }
 
-pub fn Book.held_path(self) -> Path { "{@folder}/held.csv" }
+pub fn Book.held_path(self) -> Path { @layout.table(:held) }
 
 pub fn Book.read_held(edit self) -> Map<Id, Collection> {
   claim if succeeds {
     every id, collection in result { collection.id == id }
   }
 
-  @as_read["held.csv"] = fingerprint(@held_path())
+  @as_read[:held] = fingerprint(@held_path())
   if io.exists(@held_path()) {
     in_book(@held_path()).read_collections(tables.read_held)
   } else {
@@ -124,8 +118,8 @@ pub fn Book.read_held(edit self) -> Map<Id, Collection> {
 }
 
 pub fn Book.read_calendar(self, today: time.Date) -> Calendar {
-  schemes = in_book("{@folder}/schemes.csv").read_table(tables.read_schemes)
-  closed_path: Path = "{@folder}/closed.csv"
+  schemes = in_book(@layout.schemes()).read_table(tables.read_schemes)
+  closed_path = @layout.closed()
   closed = if io.exists(closed_path) {
     in_book(closed_path).read_table(tables.read_closed)
   } else {
@@ -180,11 +174,11 @@ fn Book.sent_files(self) -> List<Path> {
 }
 
 fn Book.numbered_folders(self) -> List<(Int, Path)> {
-  if not io.exists(@runs_path()) { return [] }
+  if not io.exists(@layout.runs()) { return [] }
   var found = List<(Int, Path)>()
-  for name in io.list_names(@runs_path()) {
+  for name in io.list_names(@layout.runs()) {
     number = name.parse_digits(10) else continue
-    folder: Path = "{@runs_path()}/{name}"
+    folder: Path = "{@layout.runs()}/{name}"
     if kind_of(folder) is :folder { found.push((number, folder)) }
   }
 
@@ -218,7 +212,7 @@ fn read_sent_file(path: Path) -> BankFile {
 }
 
 // Returns the folder of the last run that built any files.
-pub fn Book.latest_run(self) -> Path? { @run_folder(try @latest_run_number()) }
+pub fn Book.latest_run(self) -> Path? { @layout.run(try @latest_run_number()) }
 
 pub fn Book.save_run(self, history: History, held: [Collection], files: [BuiltFile]) {
   // A run is only committed once all of it has been written, and then synced.
@@ -235,41 +229,40 @@ pub fn Book.save_run(self, history: History, held: [Collection], files: [BuiltFi
 
   // The sync can be slow, so the look for edits comes after it.
   claim before io.rename(_, to) {
-    to != @committed_path() or after io.sync_tree returned _ {
-      Book.fail_if_edited(_, "history.csv") returned _
-        and Book.fail_if_edited(_, "held.csv") returned _
+    to != @layout.committed().folder or after io.sync_tree returned _ {
+      Book.fail_if_edited(_, :history) returned _ and Book.fail_if_edited(_, :held) returned _
     }
   }
 
-  draft = @draft_path()
-  io.make_folders(draft)
+  draft = @layout.draft()
+  io.make_folders(draft.folder)
   io.stage(
-    history_path(@folder),
+    @layout.table(:history),
     tables.write_history(history),
-    "{draft}/history.csv",
+    draft.table(:history),
     durable: false,
   )
-  io.stage(@held_path(), tables.write_collections(held), "{draft}/held.csv", durable: false)
-  for name in table_names {
-    io.create_new("{draft}/{name}.replaces", replacing: none).add(@fingerprint_as_read(name))
+  io.stage(@layout.table(:held), tables.write_collections(held), draft.table(:held), durable: false)
+  for table in Table.all {
+    io.create_new(draft.made_from(table), replacing: none).add(@fingerprint_as_read(table))
   }
 
-  if not files.is_empty() { io.make_folders("{draft}/files") }
+  if not files.is_empty() { io.make_folders(draft.files()) }
   for file in files {
     // On a disk that ignores case, two creditors' files could have one name, and this then fails.
-    io.create_new("{draft}/files/{file.name}", replacing: none).add(file.contents)
+    io.create_new("{draft.files()}/{file.name}", replacing: none).add(file.contents)
   }
 
-  io.sync_tree(draft)
+  io.sync_tree(draft.folder)
   {
-    @fail_if_edited("history.csv")
-    @fail_if_edited("held.csv")
+    @fail_if_edited(:history)
+    @fail_if_edited(:held)
   } catch failure {
-    io.remove_tree(draft)
+    io.remove_tree(draft.folder)
     fail failure
   }
 
-  io.rename(draft, @committed_path())
+  io.rename(draft.folder, @layout.committed().folder)
   _ = @finish_run(was_stopped: false) catch failure {
     warn_of_deletions()
     fail failure
@@ -301,8 +294,8 @@ fn Book.finish_stopped_run(self) {
 // Returns a folder of runs/ whose sent files are just the committed run's, under any names. Fails
 // if a sent file in any other folder has one of their ids.
 fn Book.find_copy_of_committed(self) -> Path? {
-  if not io.exists(@committed_files_path()) { return none }
-  committed = json_files(@committed_files_path()).map(read_sent_file)
+  if not io.exists(@layout.committed().files()) { return none }
+  committed = json_files(@layout.committed().files()).map(read_sent_file)
   ids = Set.of(committed.flat_map(file => file.entries.map(entry => entry.id)))
   var found: Path? = none
   for (_, folder) in @numbered_folders() {
@@ -310,7 +303,7 @@ fn Book.find_copy_of_committed(self) -> Path? {
     run = paths.map(read_sent_file)
     (at, id) = audit.find_any_id(run, ids) else continue
     if not audit.are_same_files(run, committed) {
-      fail AlreadyFiled { id, file: paths[at], committed: @committed_path() }
+      fail AlreadyFiled { id, file: paths[at], committed: @layout.committed().folder }
     }
 
     found = folder
@@ -324,30 +317,31 @@ fn Book.find_copy_of_committed(self) -> Path? {
 fn Book.finish_run(self, was_stopped: Bool, copy_in_runs: Path? = none) -> Path? {
   // Each step is on the disk before the next one relies on it.
   claim before Book.place_table(_, _, _) {
-    io.sync(@folder) returned _ and not Book.place_files called
+    io.sync(@layout.folder) returned _ and not Book.place_files called
   }
 
-  claim before io.remove_tree(_, _) { io.sync(@runs_path()) returned _ }
+  claim before io.remove_tree(_, _) { io.sync(@layout.runs()) returned _ }
   claim never uses io.rename except [Book.place_table, Book.place_files, Book.drop_files]
 
-  io.sync(@folder)  // The command that committed the run may have been stopped before its sync.
-  for name in table_names { @place_table(name, was_stopped) }
-  io.make_folders(@runs_path())
+  // The command that committed the run may have been stopped before its sync.
+  io.sync(@layout.folder)
+  for table in Table.all { @place_table(table, was_stopped) }
+  io.make_folders(@layout.runs())
   if copy_in_runs is some(folder) { @drop_files(folder) }
   run = @place_files()
-  io.sync(@runs_path())
-  io.remove_tree(@committed_path())
+  io.sync(@layout.runs())
+  io.remove_tree(@layout.committed().folder)
   run
 }
 
 // The table is moved and not copied, so that it's never put in place again over a later edit.
-fn Book.place_table(self, name: Str, was_stopped: Bool) {
-  path: Path = "{@folder}/{name}"
-  replacement: Path = "{@committed_path()}/{name}"
+fn Book.place_table(self, table: Table, was_stopped: Bool) {
+  path = @layout.confined_table(table)
+  replacement = @layout.committed().table(table)
   if not io.exists(replacement) { return }
 
   // A run that an earlier release committed has no fingerprints.
-  made_from: Path = "{@committed_path()}/{name}.replaces"
+  made_from = @layout.committed().made_from(table)
   if io.exists(made_from) {
     // A power cut during the rename can leave the new table under both names. Otherwise they're
     // alike only if the operator has deleted from held.csv just what the run files.
@@ -363,16 +357,16 @@ fn Book.place_table(self, name: Str, was_stopped: Bool) {
 fn Book.place_files(self) -> Path? {
   // The files' folder is numbered one more than the highest in runs/.
   claim before io.rename(_, to) {
-    last io.list_names(runs) returned names and runs == @runs_path() and any number: Int {
-      to == @run_folder(number) and number == (highest_number(names) else 0) + 1
+    last io.list_names(runs) returned names and runs == @layout.runs() and any number: Int {
+      to == @layout.run(number) and number == (highest_number(names) else 0) + 1
     }
   }
 
   // The folder is empty if the operator has moved its files by hand.
-  files = @committed_files_path()
+  files = @layout.committed().files()
   if not io.exists(files) or io.list_names(files).is_empty() { return none }
   latest = @latest_run_number() else 0
-  run = @run_folder(latest.checked_add(1) else fail NoNextRun { after: @run_folder(latest) })
+  run = @layout.run(latest.checked_add(1) else fail NoNextRun { after: @layout.run(latest) })
   io.rename(files, run)
   run
 }
@@ -381,26 +375,16 @@ fn Book.place_files(self) -> Path? {
 fn Book.drop_files(self, copy_in_runs: Path) {
   // A copy that was made by hand may not be on the disk yet.
   claim before io.rename(_, _) {
-    io.sync_tree(copy_in_runs) returned _ and io.sync(@runs_path()) returned _
+    io.sync_tree(copy_in_runs) returned _ and io.sync(@layout.runs()) returned _
   }
 
   io.sync_tree(copy_in_runs)
-  io.sync(@runs_path())
-  io.rename(@committed_files_path(), @draft_path())
-  io.remove_tree(@draft_path())
+  io.sync(@layout.runs())
+  io.rename(@layout.committed().files(), @layout.draft().folder)
+  io.remove_tree(@layout.draft().folder)
 }
 
-fn Book.draft_path(self) -> Path { "{@folder}/.draft" }
-
-fn Book.committed_path(self) -> Path { "{@folder}/.committed" }
-
-fn Book.committed_files_path(self) -> Path { "{@committed_path()}/files" }
-
-fn Book.runs_path(self) -> Path { "{@folder}/runs" }
-
-fn Book.run_folder(self, number: Int) -> Path { "{@runs_path()}/{number.zero_pad(4)}" }
-
-fn Book.latest_run_number(self) -> Int? { highest_number(io.list_names(@runs_path())) }
+fn Book.latest_run_number(self) -> Int? { highest_number(io.list_names(@layout.runs())) }
 
 // Leaves out the names that aren't just digits, or are too large for an Int.
 fn highest_number(names: [Text]) -> Int? {
