@@ -6,7 +6,8 @@ import system
 import time
 import ./audit
 import ./bank_file { TotalTooLarge }
-import ./book/book { AlreadyFiled, EditInTheWay, Missing, NoNextRun }
+import ./book/book { AlreadyFiled, EditInTheWay }
+import ./book/runs { Missing, NoNextRun }
 import ./calendar { UnknownScheme }
 import ./collection { Collection }
 import ./input { BadFile, Input }
@@ -90,9 +91,9 @@ fn build(folder: Path, due_files: [Input], today: time.Date?, worker_count: Work
   // Nothing is planned unless the history remembers every entry of every sent file.
   claim before plan.make(history, _, _, _, _) {
     book.open returned _ and after book.open returned _ {
-      (last book.Book.sent_files returned paths
-          and every path in paths { book.read_sent_file(path) returned _ })
-        and every book.read_sent_file(_) returned sent {
+      (last runs.sent_files returned paths
+          and every path in paths { runs.read_sent_file(path) returned _ })
+        and every runs.read_sent_file(_) returned sent {
           every entry in sent.entries { audit.remembers(history, sent, entry) }
         }
     }
@@ -101,7 +102,7 @@ fn build(folder: Path, due_files: [Input], today: time.Date?, worker_count: Work
   // No id that's in a sent file goes into another.
   claim before book.Book.save_run(_, _, _, files) {
     after book.open returned _ {
-      every book.read_sent_file(_) returned sent {
+      every runs.read_sent_file(_) returned sent {
         every entry in sent.entries {
           every collection: Collection {
             collection.id != entry.id or times_filed(files, collection) == 0

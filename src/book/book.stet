@@ -8,18 +8,16 @@
 // fingerprint of the one that it was made from, and it replaces no other.
 import fnv
 import io
-import json
-import system
 import time
 import ../audit
-import ../bank_file { BankFile }
 import ../calendar { Calendar }
-import ../collection { Collection, Id, Record }
+import ../collection { Collection, Id }
 import ../history { History }
-import ../input { BadFile, in_book }
+import ../input { in_book }
 import ../tables
 import ../workers { BuiltFile }
 import ./layout { Layout, Table }
+import ./runs { Missing }
 
 // No other command can use the book while this value lives.
 pub unique type Book {
@@ -33,11 +31,6 @@ pub data EditInTheWay { path: Path, replacement: Path }
 
 // A committed run can't be finished, since `file` has one of its ids and isn't in a copy of it.
 pub data AlreadyFiled { id: Id, file: Path, committed: Path }
-
-pub data NoNextRun { after: Path }
-
-// An entry of a sent file that the history lacks or misstates, as the row that it should have.
-pub data Missing { row: Record, file: Path }
 
 // Fails if the folder has any part of a book. An empty history beside old runs would have their
 // collections sent again.
@@ -129,90 +122,11 @@ pub fn Book.read_calendar(self, today: time.Date) -> Calendar {
   Calendar.new(today, schemes, closed)
 }
 
-// Goes by run number, then file name, then the order in the file.
 pub fn Book.find_missing(self, history: History) -> List<Missing> {
-  // Every sent file is read, and none that's damaged is passed over.
-  claim if succeeds {
-    last Book.sent_files returned paths and every path in paths { read_sent_file(path) returned _ }
-  }
-
-  // Just the entries that the history doesn't remember are listed.
-  claim if succeeds {
-    every read_sent_file(path) returned sent {
-      every entry in sent.entries {
-        audit.remembers(history, sent, entry) or any missing in result {
-          missing.row == sent.record_of(entry) and missing.file == path
-        }
-      }
-    }
-  }
-
-  claim if succeeds {
-    every missing in result {
-      any read_sent_file(path) returned sent {
-        missing.file == path and any entry in sent.entries {
-          missing.row == sent.record_of(entry) and not audit.remembers(history, sent, entry)
-        }
-      }
-    }
-  }
-
-  @sent_files()
-    .flat_map(file => audit.missing_rows(history, read_sent_file(file))
-      .map(row => Missing { row, file }))
+  runs.find_missing(@layout, history)
 }
 
-// Lists the .json files that are directly inside a numbered folder of runs/.
-fn Book.sent_files(self) -> List<Path> {
-  var found = List<(Int, Text, Path)>()
-  for (number, folder) in @numbered_folders() {
-    for name in json_names(folder) { found.push((number, name, "{folder}/{name}")) }
-  }
-
-  found.sort_by(each => (each.0, each.1[..]))
-  found.map(each => each.2)
-}
-
-fn Book.numbered_folders(self) -> List<(Int, Path)> {
-  if not io.exists(@layout.runs()) { return [] }
-  var found = List<(Int, Path)>()
-  for name in io.list_names(@layout.runs()) {
-    number = name.parse_digits(10) else continue
-    folder: Path = "{@layout.runs()}/{name}"
-    if kind_of(folder) is :folder { found.push((number, folder)) }
-  }
-
-  found
-}
-
-fn json_names(folder: Path) -> List<Text> {
-  io.list_names(folder)
-    .filter(name => name.ends_with(".json") and kind_of("{folder}/{name}") is :file)
-}
-
-fn json_files(folder: Path) -> List<Path> { json_names(folder).map(name => "{folder}/{name}") }
-
-// Follows links. It fails for one that leads nowhere, since that may hide what was sent.
-fn kind_of(path: Path) -> system.FileKind {
-  (io.stat(path) else fail io.error(path, :missing)).kind
-}
-
-// The reader tests the count and the control total, since they're claims of the type.
-fn read_sent_file(path: Path) -> BankFile {
-  claim if succeeds {
-    io.read(path) returned _
-      and last io.read returned contents
-      and json.means_strictly(json.unmarked(contents), result)
-  }
-
-  contents = io.read(path)
-  json.decode_strict<BankFile>(contents) catch problem {
-    fail BadFile { path, message: "it isn't a valid bank file: {problem}" }
-  }
-}
-
-// Returns the folder of the last run that built any files.
-pub fn Book.latest_run(self) -> Path? { @layout.run(try @latest_run_number()) }
+pub fn Book.latest_run(self) -> Path? { runs.latest(@layout) }
 
 pub fn Book.save_run(self, history: History, held: [Collection], files: [BuiltFile]) {
   // A run is only committed once all of it has been written, and then synced.
@@ -295,12 +209,12 @@ fn Book.finish_stopped_run(self) {
 // if a sent file in any other folder has one of their ids.
 fn Book.find_copy_of_committed(self) -> Path? {
   if not io.exists(@layout.committed().files()) { return none }
-  committed = json_files(@layout.committed().files()).map(read_sent_file)
+  committed = runs.json_files(@layout.committed().files()).map(runs.read_sent_file)
   ids = Set.of(committed.flat_map(file => file.entries.map(entry => entry.id)))
   var found: Path? = none
-  for (_, folder) in @numbered_folders() {
-    paths = json_files(folder)
-    run = paths.map(read_sent_file)
+  for (_, folder) in runs.numbered_folders(@layout) {
+    paths = runs.json_files(folder)
+    run = paths.map(runs.read_sent_file)
     (at, id) = audit.find_any_id(run, ids) else continue
     if not audit.are_same_files(run, committed) {
       fail AlreadyFiled { id, file: paths[at], committed: @layout.committed().folder }
@@ -357,16 +271,15 @@ fn Book.place_table(self, table: Table, was_stopped: Bool) {
 fn Book.place_files(self) -> Path? {
   // The files' folder is numbered one more than the highest in runs/.
   claim before io.rename(_, to) {
-    last io.list_names(runs) returned names and runs == @layout.runs() and any number: Int {
-      to == @layout.run(number) and number == (highest_number(names) else 0) + 1
+    last io.list_names(listed) returned names and listed == @layout.runs() and any number: Int {
+      to == @layout.run(number) and number == (runs.highest_number(names) else 0) + 1
     }
   }
 
   // The folder is empty if the operator has moved its files by hand.
   files = @layout.committed().files()
   if not io.exists(files) or io.list_names(files).is_empty() { return none }
-  latest = @latest_run_number() else 0
-  run = @layout.run(latest.checked_add(1) else fail NoNextRun { after: @layout.run(latest) })
+  run = runs.next(@layout)
   io.rename(files, run)
   run
 }
@@ -382,17 +295,4 @@ fn Book.drop_files(self, copy_in_runs: Path) {
   io.sync(@layout.runs())
   io.rename(@layout.committed().files(), @layout.draft().folder)
   io.remove_tree(@layout.draft().folder)
-}
-
-fn Book.latest_run_number(self) -> Int? { highest_number(io.list_names(@layout.runs())) }
-
-// Leaves out the names that aren't just digits, or are too large for an Int.
-fn highest_number(names: [Text]) -> Int? {
-  claim (result is none) == every name in names { name.parse_digits(10) is none }
-  claim if result is some(highest) {
-    (any name in names { name.parse_digits(10) == highest })
-      and every name in names { (name.parse_digits(10) else 0) <= highest }
-  }
-
-  names.filter_map(name => name.parse_digits(10)).max()
 }
