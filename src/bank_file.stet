@@ -42,6 +42,10 @@ pub spec fn BankFile.times_listed(self, record: Record) -> Int {
 
 pub data TotalTooLarge { file_name: Text }
 
+pub TotalTooLarge is Shown {
+  fn text(self) -> Text { "the total of {@file_name} is too large" }
+}
+
 pub fn BankFile.new(creditor: Id, date: time.Date, scheme: Id) -> BankFile {
   claim result.entries.is_empty()
   claim result.creditor == creditor and result.date == date and result.scheme == scheme

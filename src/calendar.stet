@@ -94,6 +94,12 @@ pub type Verdict =
 // The collection's scheme has no row.
 pub data UnknownScheme { scheme: Id, id: Id }
 
+pub UnknownScheme is Shown {
+  fn text(self) -> Text {
+    "collection {@id} has the scheme {@scheme}, which has no row in schemes.csv"
+  }
+}
+
 pub fn Calendar.new(
   today: time.Date,
   take schemes: Map<Id, Scheme>,

@@ -12,6 +12,10 @@ type Contents = on_disk | received(List<u8>) | failed(io.Error)
 // A file that could be read, but whose contents can't be accepted.
 pub data BadFile { path: Path, message: Text }
 
+pub BadFile is Shown {
+  fn text(self) -> Text { "{@path}: {@message}" }
+}
+
 pub fn in_book(path: Path) -> Input { Input { path, contents: :on_disk } }
 
 // Waits for the end of a pipe or a terminal. A failure is kept until the table is read, so that

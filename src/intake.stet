@@ -11,6 +11,10 @@ pub data Intake {
 // The id belongs to another collection, so the row is neither new nor a harmless repeat.
 pub data IdInUse { id: Id, owner: Owner }
 
+pub IdInUse is Shown {
+  fn text(self) -> Text { "collection {@id} {@owner.message}" }
+}
+
 pub table Owner | message: Str {
   sent          | "was sent with other details, and a new attempt needs a new id"
   listed        | "is listed twice, with different details"

@@ -2,7 +2,6 @@
 import cli
 import cores
 import io
-import system
 import time
 import ./audit
 import ./bank_file { TotalTooLarge }
@@ -12,6 +11,7 @@ import ./calendar { UnknownScheme }
 import ./collection { Collection }
 import ./input { BadFile, Input }
 import ./intake { IdInUse }
+import ./messages { exit_with }
 import ./plan
 import ./tables
 import ./workers { BuiltFile, WorkerCount, times_filed }
@@ -29,6 +29,11 @@ claim never uses files except [
 
 // No command waits for its input while it has the book, since another may need that to write it.
 claim before input.receive(_) { book.open never called }
+
+// The exit codes for a command that fails. A wrong command line gets 2 as well, from `cli.report`.
+const input_refused: u8 = 1
+const file_trouble: u8 = 2
+const report_lost: u8 = 3
 
 // Builds direct debit files, and marks each collection as the first on its mandate or recurring.
 data Options { command: Command }
@@ -54,6 +59,14 @@ Build is cli.Cli {
 }
 
 data HistoryHasForgotten { count: Int, first: Missing }
+
+HistoryHasForgotten is Shown {
+  fn text(self) -> Text {
+    "history.csv lacks or misstates {@count} sent {if @count == 1 { "entry" } else { "entries" }}, "
+      + "starting with {@first.row.collection.id} in {@first.file}. "
+      + "`sequencer missing` lists the rows to put back"
+  }
+}
 
 fn init(folder: Path) -> Text {
   book.create(folder)
@@ -227,10 +240,6 @@ fn run(command: Command) -> Text {
   }
 }
 
-fn report_error(exit_code: u8, message: Str) -> u8 {
-  io.report(exit_code, "sequencer: {system.unquoted_line(message)}")
-}
-
 fn main() -> u8 {
   claim cli.read<Options> failed _ or run called
 
@@ -248,43 +257,18 @@ fn main() -> u8 {
       and book.Book.save_run never called
   }
 
-  options = cli.read<Options>("sequencer") catch e { return cli.report(e) }
+  options = cli.read<Options>(messages.program) catch e { return cli.report(e) }
   report = run(options.command) catch failure {
     return match failure {
-      BadFile(bad) => report_error(1, "{bad.path}: {bad.message}")
-      HistoryHasForgotten(forgotten) => report_error(
-        1,
-        "history.csv lacks or misstates {forgotten.count} sent "
-          + "{if forgotten.count == 1 { "entry" } else { "entries" }}, starting with "
-          + "{forgotten.first.row.collection.id} in {forgotten.first.file}. "
-          + "`sequencer missing` lists the rows to put back",
-      )
-      IdInUse(clash) => report_error(1, "collection {clash.id} {clash.owner.message}")
-      UnknownScheme(unknown) => report_error(
-        1,
-        "collection {unknown.id} has the scheme {unknown.scheme}, which has no row in schemes.csv",
-      )
-      TotalTooLarge(total) => report_error(1, "the total of {total.file_name} is too large")
-      EditInTheWay(edited) => report_error(
-        2,
-        "{edited.path} was edited before a build could replace it. "
-          + "Move {edited.replacement} over it, and make the edit again",
-      )
-      AlreadyFiled(filed) => report_error(
-        2,
-        "a stopped build can't be finished, since its collection {filed.id} is already in "
-          + "{filed.file}. If that file hasn't gone to the bank, move it out of the book. "
-          + "If it has, move {filed.committed} out instead, delete that build's unsent "
-          + "collections from history.csv, and list all of its collections again",
-      )
-      NoNextRun(none_left) =>
-        report_error(2, "no run's number can follow {none_left.after}, so rename it")
-      io.Error(error) => report_error(2, "{error.unquoted()}")
+      BadFile(_) | HistoryHasForgotten(_) | IdInUse(_) | UnknownScheme(_) | TotalTooLarge(_) =>
+        exit_with(input_refused, "{failure}")
+      EditInTheWay(_) | AlreadyFiled(_) | NoNextRun(_) => exit_with(file_trouble, "{failure}")
+      io.Error(error) => exit_with(file_trouble, "{error.unquoted()}")
     }
   }
 
   io.write_stdout(report) catch e {
-    return report_error(3, "the work is done, but its report was lost: {e}")
+    return exit_with(report_lost, "the work is done, but its report was lost: {e}")
   }
 
   0

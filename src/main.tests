@@ -1,6 +1,7 @@
 // These tests run the real main on a simulated machine.
 import file_details
 import sim
+import system
 import server/scenarios {
   CommandResult, check_all_or_nothing, check_concurrent, main_host, read_file, remove_file,
   run_command, set_disk_fault, start_command, write_file,

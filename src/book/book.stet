@@ -14,6 +14,7 @@ import ../calendar { Calendar }
 import ../collection { Collection, Id }
 import ../history { History }
 import ../input { in_book }
+import ../messages
 import ../tables
 import ../workers { BuiltFile }
 import ./layout { Layout, Table }
@@ -29,8 +30,24 @@ pub unique type Book {
 // A committed run can't be finished, since that would undo an edit to `path`.
 pub data EditInTheWay { path: Path, replacement: Path }
 
+pub EditInTheWay is Shown {
+  fn text(self) -> Text {
+    "{@path} was edited before a build could replace it. "
+      + "Move {@replacement} over it, and make the edit again"
+  }
+}
+
 // A committed run can't be finished, since `file` has one of its ids and isn't in a copy of it.
 pub data AlreadyFiled { id: Id, file: Path, committed: Path }
+
+pub AlreadyFiled is Shown {
+  fn text(self) -> Text {
+    "a stopped build can't be finished, since its collection {@id} is already in {@file}. "
+      + "If that file hasn't gone to the bank, move it out of the book. "
+      + "If it has, move {@committed} out instead, delete that build's unsent "
+      + "collections from history.csv, and list all of its collections again"
+  }
+}
 
 // Fails if the folder has any part of a book. An empty history beside old runs would have their
 // collections sent again.
@@ -178,30 +195,23 @@ pub fn Book.save_run(self, history: History, held: [Collection], files: [BuiltFi
 
   io.rename(draft.folder, @layout.committed().folder)
   _ = @finish_run(was_stopped: false) catch failure {
-    warn_of_deletions()
+    messages.warn_of_deletions()
     fail failure
   }
-}
-
-fn warn_of_deletions() {
-  io.print_error(
-    "sequencer: warning: a stopped build's collections go out even if they've since been deleted "
-      + "from held.csv"
-  )
 }
 
 // Anything may have happened to runs/ since the run was committed. It may have been finished
 // already, and then come back with a backup, or the operator may have copied its files.
 fn Book.finish_stopped_run(self) {
   // The warning comes first, since this command may be stopped too.
-  claim before Book.finish_run(_, _, _) { warn_of_deletions called }
+  claim before Book.finish_run(_, _, _) { messages.warn_of_deletions called }
 
   copy_in_runs = @find_copy_of_committed()
-  warn_of_deletions()
+  messages.warn_of_deletions()
   if @finish_run(was_stopped: true, copy_in_runs: copy_in_runs) is some(run) {
-    io.print_error("sequencer: finished an earlier build, whose files are in {run}")
+    messages.tell_of_added_run(run)
   } else if copy_in_runs is some(run) {
-    io.print_error("sequencer: finished an earlier build, whose files were already in {run}")
+    messages.tell_of_existing_run(run)
   }
 }
 

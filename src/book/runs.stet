@@ -14,6 +14,10 @@ pub data Missing { row: Record, file: Path }
 
 pub data NoNextRun { after: Path }
 
+pub NoNextRun is Shown {
+  fn text(self) -> Text { "no run's number can follow {@after}, so rename it" }
+}
+
 // Goes by run number, then file name, then the order in the file.
 internal fn find_missing(layout: Layout, history: History) -> List<Missing> {
   // Every sent file is read, and none that's damaged is passed over.
