@@ -5,7 +5,9 @@ import io
 import time
 import ./audit
 import ./bank_file { TotalTooLarge }
-import ./book/book { AlreadyFiled, EditInTheWay }
+import ./book/book
+import ./book/commit { EditInTheWay }
+import ./book/recovery { AlreadyFiled }
 import ./book/runs { Missing, NoNextRun }
 import ./calendar { UnknownScheme }
 import ./collection { Collection }
