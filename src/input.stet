@@ -7,7 +7,7 @@ import ./tables { BadTable }
 
 pub type Input { pub readonly path: Path, contents: Contents }
 
-type Contents = on_disk | received(List<u8>) | failed(io.Error)
+type Contents = on_disk | buffered(List<u8>) | failed(io.Error)
 
 // A file that could be read, but whose contents can't be accepted.
 pub data BadFile { path: Path, message: Text }
@@ -16,15 +16,16 @@ pub BadFile is Shown {
   fn text(self) -> Text { "{@path}: {@message}" }
 }
 
-pub fn in_book(path: Path) -> Input { Input { path, contents: :on_disk } }
+// Reads nothing yet. The file is read from the disk when its table is asked for.
+pub fn on_disk(path: Path) -> Input { Input { path, contents: :on_disk } }
 
-// Waits for the end of a pipe or a terminal. A failure is kept until the table is read, so that
-// it's reported at the same point as a plain file's.
-pub fn receive(path: Path) -> Input {
+// Reads a pipe or a terminal to its end now, and leaves a plain file on the disk. A failure is kept
+// until the table is read, so that it's reported at the same point as a plain file's.
+pub fn buffer_if_stream(path: Path) -> Input {
   claim before io.read(_, _) { last is_stream(path) returned true }
 
-  if not is_stream(path) { return Input { path, contents: :on_disk } }
-  Input { path, contents: Contents.received(io.read(path)) catch error { :failed(error) } }
+  if not is_stream(path) { return on_disk(path) }
+  Input { path, contents: Contents.buffered(io.read(path)) catch error { :failed(error) } }
 }
 
 // A path that can't be looked up fails again when it's read.
@@ -37,8 +38,9 @@ pub fn Input.read_table<T: Owned>(self, parse: fn(Str) -> T fails BadTable) -> T
   @parse_table(@read(), parse)
 }
 
-// Reads a due file or held.csv. An amount or an id that has lost its end would still be valid.
-pub fn Input.read_collections<T: Owned>(self, parse: fn(Str) -> T fails BadTable) -> T {
+// Like `read_table`, but refuses a file that may be cut short. That's for a due file or held.csv,
+// where an amount or an id that has lost its end would still be valid.
+pub fn Input.read_uncut_table<T: Owned>(self, parse: fn(Str) -> T fails BadTable) -> T {
   contents = @read()
   if tables.may_be_cut_short(contents) {
     fail BadFile {
@@ -54,7 +56,7 @@ pub fn Input.read_collections<T: Owned>(self, parse: fn(Str) -> T fails BadTable
 fn Input.read(self) -> List<u8> {
   match @contents {
     :on_disk => io.read(@path)
-    :received(contents) => contents
+    :buffered(contents) => contents
     :failed(error) => fail error
   }
 }

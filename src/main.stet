@@ -30,7 +30,7 @@ claim never uses files except [
 ]
 
 // No command waits for its input while it has the book, since another may need that to write it.
-claim before input.receive(_) { book.open never called }
+claim before input.buffer_if_stream(_) { book.open never called }
 
 // The exit codes for a command that fails. A wrong command line gets 2 as well, from `cli.report`.
 const input_refused: u8 = 1
@@ -78,7 +78,7 @@ fn init(folder: Path) -> Text {
 fn build(folder: Path, due_files: [Input], today: time.Date?, worker_count: WorkerCount) -> Text {
   // The plan is made from all that the book and the due files hold, and is saved as it is.
   claim before plan.make(history, held, listed, _, _) {
-    (last book.Book.read_history returned in_book and identical(in_book, history))
+    (last book.Book.read_history returned as_read and identical(as_read, history))
       and (last book.Book.read_held returned waiting and identical(waiting, held))
       and (last read_due(files) returned rows and identical(files, due_files) and rows == listed)
   }
@@ -156,9 +156,9 @@ fn build(folder: Path, due_files: [Input], today: time.Date?, worker_count: Work
 }
 
 fn read_due(files: [Input]) -> List<Collection> {
-  claim if succeeds { tables.read_collections.calls.size == files.size }
+  claim if succeeds { tables.parse_collections.calls.size == files.size }
   claim if succeeds {
-    every tables.read_collections(_) returned rows {
+    every tables.parse_collections(_) returned rows {
       every row in rows { result.has(row) }
     }
   }
@@ -166,11 +166,11 @@ fn read_due(files: [Input]) -> List<Collection> {
   // Nothing is listed that no file had.
   claim if succeeds {
     every row in result {
-      any tables.read_collections(_) returned rows { rows.has(row) }
+      any tables.parse_collections(_) returned rows { rows.has(row) }
     }
   }
 
-  files.flat_map(file => file.read_collections(tables.read_collections))
+  files.flat_map(file => file.read_uncut_table(tables.parse_collections))
 }
 
 // Names the latest run even if it isn't this one, as the report of a stopped run was never seen.
@@ -196,9 +196,9 @@ fn take_results(folder: Path, results: Input) -> Text {
 fn correct(folder: Path, file: Input) -> Text {
   // What's saved is the book's history with all of the file's corrections, and no other change.
   claim before book.Book.save_history(_, saved) {
-    last book.Book.read_history returned in_book
-      and last tables.read_corrections returned listed
-      and saved.corrects(in_book, listed)
+    last book.Book.read_history returned as_read
+      and last tables.parse_corrections returned listed
+      and saved.corrects(as_read, listed)
   }
 
   claim if succeeds { book.Book.save_history returned _ }
@@ -206,7 +206,7 @@ fn correct(folder: Path, file: Input) -> Text {
 
   var opened = book.open(folder)
   var history = opened.read_history()
-  corrections = file.read_table(tables.read_corrections)
+  corrections = file.read_table(tables.parse_corrections)
   changed = history.correct(corrections) catch bad {
     fail BadFile { path: file.path, message: "collection {bad.id} {bad.fault.message}" }
   }
@@ -232,11 +232,11 @@ fn run(command: Command) -> Text {
   match command {
     :init(folder) => init(folder.path())
     :build(folder, options) => {
-      due_files = options.due.map(file => input.receive(file.path()))
+      due_files = options.due.map(file => input.buffer_if_stream(file.path()))
       build(folder.path(), due_files, options.today, options.workers else cores.count())
     }
-    :results(folder, file) => take_results(folder.path(), input.receive(file.path()))
-    :correct(folder, file) => correct(folder.path(), input.receive(file.path()))
+    :results(folder, file) => take_results(folder.path(), input.buffer_if_stream(file.path()))
+    :correct(folder, file) => correct(folder.path(), input.buffer_if_stream(file.path()))
     :status(folder) => status(folder.path())
     :missing(folder) => list_missing(folder.path())
   }

@@ -1,5 +1,5 @@
-// Reads and writes the CSV files: collections, the mandate history, the bank's results,
-// corrections to those, and the bank's calendar.
+// Parses and writes the text of the CSV files: collections, the mandate history, the bank's
+// results, corrections to those, and the bank's calendar.
 import csv
 import format { Flat }
 import time
@@ -32,13 +32,13 @@ pub fn may_be_cut_short(contents: [u8]) -> Bool {
   (contents.strip_prefix("\u{feff}") else contents).trim_start().has('\n')
 }
 
-pub fn read_collections(text: Str) -> List<Collection> {
+pub fn parse_collections(text: Str) -> List<Collection> {
   var collections = List<Collection>()
   each_row<Collection>(text, (collection, _) => collections.push(collection))
   collections
 }
 
-pub fn read_held(text: Str) -> Map<Id, Collection> {
+pub fn parse_held(text: Str) -> Map<Id, Collection> {
   claim if succeeds {
     every id, collection in result { collection.id == id }
   }
@@ -54,7 +54,7 @@ pub fn read_held(text: Str) -> Map<Id, Collection> {
 
 pub fn write_collections(collections: [Collection]) -> Text { write_rows(collections) }
 
-pub fn read_history(text: Str) -> History {
+pub fn parse_history(text: Str) -> History {
   var history = History.new()
   each_row<HistoryRow>(text, (row, line) => {
     record = Record { collection: row.collection.value, sequence: row.sequence, status: row.status }
@@ -114,7 +114,7 @@ pub fn apply_results(text: Str, edit history: History) -> ResultCounts {
   counts
 }
 
-pub fn read_corrections(text: Str) -> List<Correction> {
+pub fn parse_corrections(text: Str) -> List<Correction> {
   var corrections = List<Correction>()
   each_row<CorrectionRow>(text, (row, _) => {
     corrections.push(Correction { id: row.id, status: row.outcome })
@@ -123,7 +123,7 @@ pub fn read_corrections(text: Str) -> List<Correction> {
   corrections
 }
 
-pub fn read_schemes(text: Str) -> Map<Id, Scheme> {
+pub fn parse_schemes(text: Str) -> Map<Id, Scheme> {
   var schemes = Map<Id, Scheme>()
   each_row<Scheme>(text, (row, line) => {
     if schemes.has(row.scheme) {
@@ -136,7 +136,7 @@ pub fn read_schemes(text: Str) -> Map<Id, Scheme> {
   schemes
 }
 
-pub fn read_closed(text: Str) -> List<time.Date> {
+pub fn parse_closed(text: Str) -> List<time.Date> {
   var dates = List<time.Date>()
   each_row<ClosedRow>(text, (row, _) => dates.push(row.date))
   dates

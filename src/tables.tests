@@ -6,16 +6,16 @@ const history_header = "id,mandate,creditor,date,scheme,amount_cents,sequence,st
 test "columns are found by name, in a file as a spreadsheet saves it" {
   text =
     "\u{feff}amount_cents,id,mandate,creditor,date,scheme\r\n100,a,\"m,1\",acme,2027-01-11,core\r\n"
-  expect read_collections(text) == [sample("a", "m,1")]
+  expect parse_collections(text) == [sample("a", "m,1")]
 }
 
 test "collections read back as they were written" {
   collections = [sample("007", `say "hi", Süd`, amount_cents: Int.max_value()), sample("=b", "m")]
-  expect read_collections(write_collections(collections)) == collections
+  expect parse_collections(write_collections(collections)) == collections
 }
 
 test "any collections read back as they were written" (collections: List<Collection>) {
-  expect read_collections(write_collections(collections)) == collections
+  expect parse_collections(write_collections(collections)) == collections
 }
 
 test "any history reads back as it was written" (records: List<Record>) {
@@ -24,11 +24,11 @@ test "any history reads back as it was written" (records: List<Record>) {
     history.add(record) catch _ {}  // A history leaves out a repeated id or a second first.
   }
 
-  expect read_history(write_history(history)).records == history.records
+  expect parse_history(write_history(history)).records == history.records
 }
 
 fn problem_in(mandate: Str = "m", date: Str = "2027-01-11", amount: Str = "100") -> Text {
-  _ = read_collections("{due_header}\na,{mandate},acme,{date},core,{amount}\n") catch bad {
+  _ = parse_collections("{due_header}\na,{mandate},acme,{date},core,{amount}\n") catch bad {
     return bad.message
   }
 
@@ -54,7 +54,7 @@ test "a date or an id that could be misread is refused" {
 }
 
 test "a header with a missing or unknown column is refused" {
-  expect read_collections(each("", "id,mandate\n", "{due_header},currency\n")) fails BadTable {
+  expect parse_collections(each("", "id,mandate\n", "{due_header},currency\n")) fails BadTable {
     message: "the header must have these columns: id,mandate,creditor,date,scheme,amount_cents",
     ..,
   }
@@ -68,22 +68,22 @@ const two_records = """
   """
 
 test "a history is written as it was read" {
-  expect write_history(read_history(two_records)) == two_records
+  expect write_history(parse_history(two_records)) == two_records
   expect write_history(History.new()) == "{history_header}\n"
 }
 
 test "a history that breaks the rules is refused" {
-  expect read_history(two_records.replace("returned", "pending")) fails BadTable {
+  expect parse_history(two_records.replace("returned", "pending")) fails BadTable {
     message: "this mandate has a pending first already, on line 3",
   }
 
-  expect read_history(two_records.replace("b,m", "a,n")) fails BadTable {
+  expect parse_history(two_records.replace("b,m", "a,n")) fails BadTable {
     message: "another collection has this id, on line 3",
   }
 }
 
 test "results are applied and counted" {
-  var history = read_history(two_records)
+  var history = parse_history(two_records)
   expect apply_results("id,outcome\na,returned\nb,settled\n", edit history)
     == ResultCounts { new: 1, known: 1 }
   expect history.next_sequence("m") == :recurring
@@ -96,7 +96,7 @@ const schemes_header = "scheme,first_lead,recurring_lead,max_ahead,max_late"
 
 test "a scheme's numbers are found by name" {
   text = "max_late,max_ahead,recurring_lead,first_lead,scheme\n365,14,0,5.0,core\n"
-  expect read_schemes(text).get("core")
+  expect parse_schemes(text).get("core")
     == Scheme { scheme: "core", first_lead: 5, recurring_lead: 0, max_ahead: 14, max_late: 365 }
 }
 
@@ -104,22 +104,22 @@ test "each of them is a whole number from 0 to 365" {
   var cells: List<Text> = ["core", "5", "2", "14", "10"]
   column = each(1..=4)
   cells[column] = each("-1", "366", "5.5", "", "five")
-  expect read_schemes("{schemes_header}\n{cells.join(",")}\n") fails BadTable { .. }
+  expect parse_schemes("{schemes_header}\n{cells.join(",")}\n") fails BadTable { .. }
 }
 
 test "a scheme can't be there twice, even with the same numbers" {
-  expect read_schemes("{schemes_header}\ncore,5,2,14,10\ncore,5,2,14,10\n") fails BadTable {
+  expect parse_schemes("{schemes_header}\ncore,5,2,14,10\ncore,5,2,14,10\n") fails BadTable {
     message: "the scheme core has a row already, on line 3",
   }
 }
 
 test "a closed date may be repeated, but has to be a date" {
-  expect read_closed("date\n2027-01-08\n2027-01-01\n\n2027-01-08\n") == [8, 1, 8].map(january)
-  expect read_closed("date\n2027-02-30\n") fails BadTable {
+  expect parse_closed("date\n2027-01-08\n2027-01-01\n\n2027-01-08\n") == [8, 1, 8].map(january)
+  expect parse_closed("date\n2027-02-30\n") fails BadTable {
     message: "date: must be a date, such as 2026-01-02, on line 2",
   }
 
-  expect read_closed(each("", "2027-01-08\n", "date,name\n")) fails BadTable {
+  expect parse_closed(each("", "2027-01-08\n", "date,name\n")) fails BadTable {
     message: "the header must have these columns: date",
   }
 }

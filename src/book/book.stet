@@ -5,7 +5,7 @@ import time
 import ../calendar { Calendar }
 import ../collection { Collection, Id }
 import ../history { History }
-import ../input { in_book }
+import ../input
 import ../tables
 import ../workers { BuiltFile }
 import ./commit
@@ -55,7 +55,7 @@ spec fn has_found_history(folder: Path) -> Bool {
 
 pub fn Book.read_history(edit self) -> History {
   @as_read.remember(@layout, :history)
-  in_book(@layout.table(:history)).read_table(tables.read_history)
+  input.on_disk(@layout.table(:history)).read_table(tables.parse_history)
 }
 
 pub fn Book.save_history(self, history: History) {
@@ -73,17 +73,17 @@ pub fn Book.read_held(edit self) -> Map<Id, Collection> {
 
   @as_read.remember(@layout, :held)
   if io.exists(@held_path()) {
-    in_book(@held_path()).read_collections(tables.read_held)
+    input.on_disk(@held_path()).read_uncut_table(tables.parse_held)
   } else {
     Map()
   }
 }
 
 pub fn Book.read_calendar(self, today: time.Date) -> Calendar {
-  schemes = in_book(@layout.schemes()).read_table(tables.read_schemes)
+  schemes = input.on_disk(@layout.schemes()).read_table(tables.parse_schemes)
   closed_path = @layout.closed()
   closed = if io.exists(closed_path) {
-    in_book(closed_path).read_table(tables.read_closed)
+    input.on_disk(closed_path).read_table(tables.parse_closed)
   } else {
     []
   }
