@@ -3,20 +3,19 @@ import cli
 import cores
 import io
 import time
-import ./audit
 import ./bank_file { TotalTooLarge }
 import ./book/book
 import ./book/commit { EditInTheWay }
 import ./book/recovery { AlreadyFiled }
-import ./book/runs { Missing, NoNextRun }
+import ./book/runs { NoNextRun }
+import ./build { HistoryHasForgotten }
+import ./build_report
 import ./calendar { UnknownScheme }
-import ./collection { Collection }
 import ./input { BadFile, Input }
 import ./intake { IdInUse }
 import ./messages { exit_with }
-import ./plan
 import ./tables
-import ./workers { BuiltFile, WorkerCount, times_filed }
+import ./workers { WorkerCount }
 
 must only panic explicitly
 
@@ -60,129 +59,9 @@ Build is cli.Cli {
   due as "DUE", today as "--today DATE", workers as "--workers N"
 }
 
-data HistoryHasForgotten { count: Int, first: Missing }
-
-HistoryHasForgotten is Shown {
-  fn text(self) -> Text {
-    "history.csv lacks or misstates {@count} sent {if @count == 1 { "entry" } else { "entries" }}, "
-      + "starting with {@first.row.collection.id} in {@first.file}. "
-      + "`sequencer missing` lists the rows to put back"
-  }
-}
-
 fn init(folder: Path) -> Text {
   book.create(folder)
   ""
-}
-
-fn build(folder: Path, due_files: [Input], today: time.Date?, worker_count: WorkerCount) -> Text {
-  // The plan is made from all that the book and the due files hold, and is saved as it is.
-  claim before plan.make(history, held, listed, _, _) {
-    (last book.Book.read_history returned as_read and identical(as_read, history))
-      and (last book.Book.read_held returned waiting and identical(waiting, held))
-      and (last read_due(files) returned rows and identical(files, due_files) and rows == listed)
-  }
-
-  // It goes by the book's calendar just when there's a date.
-  claim before plan.make(_, _, _, calendar, _) {
-    if today is some(date) {
-      calendar is some(bank)
-        and last book.Book.read_calendar(_, date) returned kept
-        and identical(kept, bank)
-    } else {
-      calendar is none and book.Book.read_calendar never called
-    }
-  }
-
-  claim before book.Book.save_run(_, history, held, files) {
-    last plan.make returned made
-      and identical(history, made.history)
-      and held == made.held
-      and identical(files, made.files)
-  }
-
-  claim if succeeds { book.Book.save_run returned _ }
-
-  // Nothing is planned unless the history remembers every entry of every sent file.
-  claim before plan.make(history, _, _, _, _) {
-    book.open returned _ and after book.open returned _ {
-      (last runs.sent_files returned paths
-          and every path in paths { runs.read_sent_file(path) returned _ })
-        and every runs.read_sent_file(_) returned sent {
-          every entry in sent.entries { audit.remembers(history, sent, entry) }
-        }
-    }
-  }
-
-  // No id that's in a sent file goes into another.
-  claim before book.Book.save_run(_, _, _, files) {
-    after book.open returned _ {
-      every runs.read_sent_file(_) returned sent {
-        every entry in sent.entries {
-          every collection: Collection {
-            collection.id != entry.id or times_filed(files, collection) == 0
-          }
-        }
-      }
-    }
-  }
-
-  // The lock comes first, since one of the due files may be the book's own held.csv.
-  claim before read_due(_) { book.open returned _ }
-
-  var opened = book.open(folder)
-  history = opened.read_history()
-  missing = opened.find_missing(history)
-  if missing.first() is some(first) { fail HistoryHasForgotten { count: missing.size, first } }
-
-  calendar = today.map(date => opened.read_calendar(date))
-  earlier_held = opened.read_held()
-  listed = read_due(due_files)
-  made = plan.make(history, earlier_held, listed, calendar, worker_count)
-  opened.save_run(made.history, made.held, made.files)
-
-  var report = describe_files(made.files, opened.latest_run())
-  if made.moved > 0 { report.add("moved: {made.moved} to a later date\n") }
-  if made.repeats > 0 {
-    report.add("skipped: {made.repeats} already sent or listed twice\n")
-  }
-
-  if not made.held.is_empty() {
-    report.add("held: {made.held.size} in {opened.held_path()}\n")
-  }
-
-  for id in made.overdue { report.add("overdue: {id}\n") }
-  report
-}
-
-fn read_due(files: [Input]) -> List<Collection> {
-  claim if succeeds { tables.parse_collections.calls.size == files.size }
-  claim if succeeds {
-    every tables.parse_collections(_) returned rows {
-      every row in rows { result.has(row) }
-    }
-  }
-
-  // Nothing is listed that no file had.
-  claim if succeeds {
-    every row in result {
-      any tables.parse_collections(_) returned rows { rows.has(row) }
-    }
-  }
-
-  files.flat_map(file => file.read_uncut_table(tables.parse_collections))
-}
-
-// Names the latest run even if it isn't this one, as the report of a stopped run was never seen.
-fn describe_files(files: [BuiltFile], latest_run: Path?) -> Text {
-  folder = latest_run else return "no new files\n"
-  if files.is_empty() { return "no new files, and the latest are in {folder}\n" }
-  files
-    .map(file => {
-      counts = "{file.firsts} first, {file.count - file.firsts} recurring"
-      "{folder}/{file.name}: {counts}, {file.control_total_cents} cents\n"
-    })
-    .join("")
 }
 
 fn take_results(folder: Path, results: Input) -> Text {
@@ -233,7 +112,8 @@ fn run(command: Command) -> Text {
     :init(folder) => init(folder.path())
     :build(folder, options) => {
       due_files = options.due.map(file => input.buffer_if_stream(file.path()))
-      build(folder.path(), due_files, options.today, options.workers else cores.count())
+      worker_count = options.workers else cores.count()
+      build_report.write(build.run(folder.path(), due_files, options.today, worker_count))
     }
     :results(folder, file) => take_results(folder.path(), input.buffer_if_stream(file.path()))
     :correct(folder, file) => correct(folder.path(), input.buffer_if_stream(file.path()))

@@ -6,6 +6,7 @@ import server/scenarios {
   CommandResult, check_all_or_nothing, check_concurrent, main_host, read_file, remove_file,
   run_command, set_disk_fault, start_command, write_file,
 }
+import ./collection
 
 const history = """
   id,mandate,creditor,date,scheme,amount_cents,sequence,status
@@ -657,7 +658,8 @@ test "whatever fails, the check never refuses a book that only the program has c
   })
 }
 
-test "nor does it, whatever the ids, dates and amounts" (collection: Collection) with scenarios {
+test "nor does it, whatever the ids, dates and amounts" (collection: collection.Collection)
+    with scenarios {
   with_book(() => {
     write_file("book/history.csv", history_header)
     write_file("due.csv", tables.write_collections([collection]))
