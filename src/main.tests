@@ -1,12 +1,17 @@
 // These tests run the real main on a simulated machine.
 import file_details
-import sim
 import system
 import server/scenarios {
   CommandResult, check_all_or_nothing, check_concurrent, main_host, read_file, remove_file,
   run_command, set_disk_fault, start_command, write_file,
 }
-import ./collection
+import ./collection { Collection }
+import ./samples { due_header, history_header }
+import ./tables
+import ./command_tests/helpers {
+  Files, all_files, contents_of, failed, finished_first_run, forgotten, make_link,
+  most_file_operations, printed, run_killed, warned, with_files,
+}
 
 const history = """
   id,mandate,creditor,date,scheme,amount_cents,sequence,status
@@ -14,8 +19,6 @@ const history = """
   bo-1,bo,gym,2027-01-04,core,2500,first,pending
 
   """
-
-const due_header = "id,mandate,creditor,date,scheme,amount_cents\n"
 
 const due = """
   id,mandate,creditor,date,scheme,amount_cents
@@ -29,45 +32,18 @@ const due = """
 
 const bo_returned = "id,outcome\nbo-1,returned\n"
 
-// Runs a test's commands on a machine that has a book, in which Bo's first is pending.
-fn with_book(scene: fn()) {
-  files: List<(Str, [u8])> = [
-    ("book/history.csv", history),
-    ("due.csv", due),
-    ("results.csv", bo_returned),
-  ]
-  scenarios.run(main, autostart: false, files: files, scene)
-}
-
-fn all_files() -> Map<Text, List<u8>> { main_host().edit_disk(disk => disk.files) }
-
-fn printed(stdout: Str) -> CommandResult { CommandResult { stdout } }
-
-fn stopped(exit_code: Int, message: Str) -> CommandResult {
-  CommandResult { exit_code, stderr: "sequencer: {message}\n" }
-}
-
-const warning = "sequencer: warning: a stopped build's collections go out even if they've since "
-  + "been deleted from held.csv\n"
-
-// How a command ends if it leaves a committed build unfinished.
-fn warned(message: Str) -> CommandResult {
-  CommandResult { exit_code: 2, stderr: "{warning}sequencer: {message}\n" }
-}
-
-fn forgotten(how_many: Str, first: Str) -> CommandResult {
-  stopped(
-    1,
-    "history.csv lacks or misstates {how_many}, starting with {first}. "
-      + "`sequencer missing` lists the rows to put back",
-  )
-}
+// Ann is recurring, and Bo's first is pending.
+const usual_book: Files = [
+  ("book/history.csv", history),
+  ("due.csv", due),
+  ("results.csv", bo_returned),
+]
 
 test "a new book goes through a build, its results, a build of what's held and a wrong correction"
     with scenarios {
-  scenarios.run(main, autostart: false, () => {
+  with_files([], () => {
     expect run_command("init book") == printed("")
-    expect run_command("init book") == stopped(2, "book/history.csv: it already exists")
+    expect run_command("init book") == failed(2, "book/history.csv: it already exists")
 
     write_file(
       "due.csv",
@@ -95,12 +71,12 @@ test "a new book goes through a build, its results, a build of what's held and a
 
     write_file("fix.csv", "id,outcome\nbig-1,returned\nann-1,pending\n")
     expect run_command("correct book fix.csv")
-      == stopped(1, "fix.csv: collection ann-1 would be a second pending first on its mandate")
+      == failed(1, "fix.csv: collection ann-1 would be a second pending first on its mandate")
   })
 }
 
 test "init starts an empty book, and never replaces a history" with scenarios {
-  with_book(() => {
+  with_files(usual_book, () => {
     expect run_command("init fresh") == printed("")
     expect run_command("status fresh") == printed("mandate,next,pending\n")
     expect run_command("init book").exit_code == 2
@@ -112,19 +88,19 @@ test "init starts an empty book, and never replaces a history" with scenarios {
 
 test "a book that has lost its history isn't started afresh, to charge everyone again"
     with scenarios {
-  with_book(() => {
+  with_files(usual_book, () => {
     _ = run_command("build book due.csv")
     remove_file("book/history.csv")
     expect run_command("init book").exit_code == 2
     expect run_command("build book due.csv")
-      == stopped(2, "book/history.csv: no such file or folder")
+      == failed(2, "book/history.csv: no such file or folder")
   })
 }
 
 test "a folder without a history isn't taken for an empty book" with scenarios {
-  with_book(() => {
+  with_files(usual_book, () => {
     write_file("other/notes.txt", "")
-    expect run_command("status other") == stopped(2, "other/history.csv: no such file or folder")
+    expect run_command("status other") == failed(2, "other/history.csv: no such file or folder")
   })
 }
 
@@ -136,17 +112,17 @@ test "nothing is removed from a folder that isn't a book, or added to it" with s
     "results other results.csv",
     "correct other results.csv",
   )
-  with_book(() => {
+  with_files(usual_book, () => {
     write_file("other/.draft/novel.txt", "chapter 1")
     write_file("other/.committed/history.csv", history)
     before = all_files()
-    expect run_command(command) == stopped(2, "other/history.csv: no such file or folder")
+    expect run_command(command) == failed(2, "other/history.csv: no such file or folder")
     expect all_files() == before
   })
 }
 
 test "results change what's next, and can be given again" with scenarios {
-  with_book(() => {
+  with_files(usual_book, () => {
     expect run_command("status book")
       == printed("mandate,next,pending\nann,recurring,0\nbo,held,1\n")
     expect run_command("results book results.csv") == printed("results: 1 new, 0 already known\n")
@@ -157,7 +133,7 @@ test "results change what's next, and can be given again" with scenarios {
 }
 
 test "results, status and missing don't need to read held.csv" with scenarios {
-  with_book(() => {
+  with_files(usual_book, () => {
     write_file("book/held.csv", due_header)
     main_host().edit_disk((edit disk) => disk.denied = ["book/held.csv"])
     expect run_command(each("results book results.csv", "status book", "missing book")).exit_code
@@ -166,20 +142,22 @@ test "results, status and missing don't need to read held.csv" with scenarios {
 }
 
 test "one bad result keeps out the whole file" with scenarios {
-  with_book(() => {
+  with_files(usual_book, () => {
     write_file("bad.csv", "{bo_returned}ann-1,rejected\n")
     expect run_command("results book bad.csv")
-      == stopped(1, "bad.csv: this result contradicts an earlier one, on line 3")
+      == failed(1, "bad.csv: this result contradicts an earlier one, on line 3")
     expect read_file("book/history.csv") == history
   })
 }
 
 test "whatever fails, all of the results are taken in or none" with scenarios {
-  with_book(() => check_all_or_nothing("results book results.csv", reads: ["status book"]))
+  with_files(usual_book, () => check_all_or_nothing("results book results.csv", reads: [
+    "status book",
+  ]))
 }
 
 test "a build marks, files and holds the due collections" with scenarios {
-  with_book(() => {
+  with_files(usual_book, () => {
     expect run_command("build book due.csv --workers 2") == printed("""
       book/runs/0001/2027-01-11_core_gym.json: 1 first, 1 recurring, 4499 cents
       book/runs/0001/2027-01-12_core_pool.json: 0 first, 1 recurring, 700 cents
@@ -195,7 +173,7 @@ test "a build marks, files and holds the due collections" with scenarios {
 }
 
 test "a build that's repeated sends nothing twice" with scenarios {
-  with_book(() => {
+  with_files(usual_book, () => {
     _ = run_command("build book due.csv")
     expect run_command("build book due.csv") == printed("""
       no new files, and the latest are in book/runs/0001
@@ -208,7 +186,7 @@ test "a build that's repeated sends nothing twice" with scenarios {
 
 test "an older history that's put back charges nobody again" with scenarios {
   id = each("di-1", "di-2")  // The same collection, or a second first.
-  with_book(() => {
+  with_files(usual_book, () => {
     write_file("one.csv", "{due_header}di-1,di,gym,2027-01-11,core,2500\n")
     expect run_command("build book one.csv").exit_code == 0
     write_file("book/history.csv", history)
@@ -220,8 +198,6 @@ test "an older history that's put back charges nobody again" with scenarios {
   })
 }
 
-const history_header = "id,mandate,creditor,date,scheme,amount_cents,sequence,status\n"
-
 const sent_path = "book/runs/0001/2027-01-11_core_gym.json"
 
 const sent_to_ann = `{"creditor":"gym","date":"2027-01-11","scheme":"core","count":1,`
@@ -232,7 +208,7 @@ const row_for_ann = "ann-1,ann,gym,2027-01-11,core,2500,first,pending\n"
 
 // Runs a test's commands on a book that has one sent file, and the given rows in its history.
 fn with_sent_file(rows: Str, scene: fn()) {
-  with_book(() => {
+  with_files(usual_book, () => {
     write_file("book/history.csv", history_header + rows)
     write_file(sent_path, sent_to_ann)
     scene()
@@ -292,11 +268,11 @@ test "only the .json files in numbered folders count as sent" with scenarios {
 }
 
 test "a book with no runs/ has nothing missing" with scenarios {
-  with_book(() => expect run_command("missing book") == printed(history_header))
+  with_files(usual_book, () => expect run_command("missing book") == printed(history_header))
 }
 
 test "missing lists the rows to put back, and results and status work meanwhile" with scenarios {
-  with_book(() => {
+  with_files(usual_book, () => {
     write_file(
       "book/history.csv",
       history_header + """
@@ -416,23 +392,17 @@ test "runs that can't be read aren't taken for none" with scenarios {
   with_sent_file(row_for_ann, () => {
     before = all_files()
     main_host().edit_disk((edit disk) => disk.denied = [path])
-    expect run_command(each(checking_commands)) == stopped(2, "{path}: access is denied")
+    expect run_command(each(checking_commands)) == failed(2, "{path}: access is denied")
     expect all_files() == before
   })
 }
 
 test "nor is a runs/ that isn't a folder" with scenarios {
-  with_book(() => {
+  with_files(usual_book, () => {
     write_file("book/runs", "")
     before = all_files()
-    expect run_command(each(checking_commands)) == stopped(2, "book/runs: it isn't a folder")
+    expect run_command(each(checking_commands)) == failed(2, "book/runs: it isn't a folder")
     expect all_files() == before
-  })
-}
-
-fn make_link(target: Str, at: Str) {
-  main_host().run_function(() => {
-    file_details.make_symlink(system.any_path(target), system.any_path(at)) catch e { panic("{e}") }
   })
 }
 
@@ -443,7 +413,7 @@ test "a link in runs/ is followed, or else stops the build" with scenarios {
   with_sent_file(row_for_ann, () => {
     make_link(target, "book/runs/{link}")
     expect run_command("build book due.csv")
-      == stopped(2, "book/runs/{link}: no such file or folder")
+      == failed(2, "book/runs/{link}: no such file or folder")
     write_file("{folder}/moved/a.json", sent_to_ann.replace("ann", "bo"))
     expect run_command("build book due.csv")
       == forgotten("1 sent entry", "bo-1 in book/runs/{sent}")
@@ -454,12 +424,12 @@ test "a link that leaves its folder in runs/ stops the build" with scenarios {
   with_sent_file(row_for_ann, () => {
     write_file("book/moved/a.json", sent_to_ann)
     make_link("../moved", "book/runs/0002")
-    expect run_command("build book due.csv") == stopped(2, "book/runs/0002: access is denied")
+    expect run_command("build book due.csv") == failed(2, "book/runs/0002: access is denied")
   })
 }
 
 test "held collections go out once their firsts are answered" with scenarios {
-  with_book(() => {
+  with_files(usual_book, () => {
     _ = run_command("build book due.csv")
     write_file("results.csv", "{bo_returned}cy-1,settled\n")
     _ = run_command("results book results.csv")
@@ -477,7 +447,7 @@ test "a held collection stays held through builds that don't list it" with scena
     .filled_by(31, at => at + 1)
     .map(day => "bo-{100 + day},bo,gym,2027-01-{day.zero_pad(2)},core,{day}\n")
     .join("")
-  with_book(() => {
+  with_files(usual_book, () => {
     write_file("book/held.csv", "{due_header}{held}")
     write_file("one.csv", "{due_header}ann-2,ann,gym,2027-01-11,core,5\n")
     expect run_command("build book one.csv").stdout.ends_with("held: 31 in book/held.csv\n")
@@ -494,13 +464,14 @@ fn expect_next_run(run: Str) {
 }
 
 test "runs are numbered in turn, and a build with no files takes no number" with scenarios {
-  with_book(
+  with_files(
+    usual_book,
     () => for number in 1..=12 {
       run = number.zero_pad(4)
       expect_next_run(run)
       expect run_command("build book one.csv").stdout
         .starts_with("no new files, and the latest are in book/runs/{run}\n")
-    }
+    },
   )
 }
 
@@ -510,7 +481,7 @@ test "a run's number is one more than the highest, whatever else is in runs/" wi
     ("9999", "10000", "10001"),
     ("4294967295", "4294967296", "4294967297"),
   )
-  with_book(() => {
+  with_files(usual_book, () => {
     for name in ["0002", highest, "0007", "sent", "99999.zip"] {
       write_file("book/runs/{name}/note.txt", "")
     }
@@ -522,7 +493,7 @@ test "a run's number is one more than the highest, whatever else is in runs/" wi
 
 test "a name in runs/ that leaves no next number is pointed out, and loses no run" with scenarios {
   last = "book/runs/{Int.max_value()}"
-  with_book(() => {
+  with_files(usual_book, () => {
     write_file(last, "")
     write_file("book/runs/9223372036854775808", "")  // This one is too large to be a run's number.
     expect run_command("build book due.csv")
@@ -534,26 +505,26 @@ test "a name in runs/ that leaves no next number is pointed out, and loses no ru
 }
 
 test "a day with nothing due makes no run" with scenarios {
-  with_book(() => {
+  with_files(usual_book, () => {
     write_file("empty.csv", due_header)
     expect run_command("build book empty.csv") == printed("no new files\n")
   })
 }
 
 test "a build that's refused changes nothing" with scenarios {
-  with_book(() => {
+  with_files(usual_book, () => {
     write_file("reused.csv", "{due_header}bo-1,bo,gym,2027-01-11,core,2500\n")
     expect run_command("build book due.csv reused.csv")
-      == stopped(1, "collection bo-1 was sent with other details, and a new attempt needs a new id")
+      == failed(1, "collection bo-1 was sent with other details, and a new attempt needs a new id")
     write_file("huge.csv", "{due_header}di-1,di,gym,2027-01-11,core,{Int.max_value()}\n")
     expect run_command("build book due.csv huge.csv")
-      == stopped(1, "the total of 2027-01-11_core_gym.json is too large")
+      == failed(1, "the total of 2027-01-11_core_gym.json is too large")
     expect run_command("build book due.csv typo.csv")
-      == stopped(2, "typo.csv: no such file or folder")
+      == failed(2, "typo.csv: no such file or folder")
     expect run_command("build book due.csv --workers 0").exit_code == 2
     write_file("book/held.csv", "{due}bo-2,bo,gym,2027-01-11,core,1\n")
     expect run_command("build book due.csv")
-      == stopped(1, "book/held.csv: another collection has this id, on line 7")
+      == failed(1, "book/held.csv: another collection has this id, on line 7")
 
     expect read_file("book/history.csv") == history
     expect read_file("book/runs/0001/2027-01-11_core_gym.json") is none
@@ -561,7 +532,7 @@ test "a build that's refused changes nothing" with scenarios {
 }
 
 test "two files that a disk can't tell apart are never saved as one" with scenarios {
-  with_book(() => {
+  with_files(usual_book, () => {
     main_host().edit_disk((edit disk) => disk.ignores_case = true)
     write_file(
       "twins.csv",
@@ -580,7 +551,7 @@ test "a lost report exits with 3, and the work is done" with scenarios {
     ("results book results.csv", "bo-1,bo,gym,2027-01-04,core,2500,first,returned"),
     ("correct book results.csv", "bo-1,bo,gym,2027-01-04,core,2500,first,returned"),
   )
-  with_book(() => {
+  with_files(usual_book, () => {
     process = start_command(command, has_piped_output: true)
     process.close_output()
     expect process.wait_for_exit(10s) == 3
@@ -591,7 +562,7 @@ test "a lost report exits with 3, and the work is done" with scenarios {
 
 test "whatever fails, a build's history, held list and files are all saved or none" with scenarios {
   set_time_limit(300s)
-  with_book(() => check_all_or_nothing("build book due.csv", reads: ["status book"]))
+  with_files(usual_book, () => check_all_or_nothing("build book due.csv", reads: ["status book"]))
 }
 
 // Fails after its commit, as its run can't be numbered, and then clears the way for the next
@@ -605,7 +576,7 @@ fn fail_a_build() {
 }
 
 test "a held collection that's dropped after a failed build isn't charged" with scenarios {
-  with_book(() => {
+  with_files(usual_book, () => {
     fail_a_build()
     write_file("book/held.csv", due_header)
     expect run_command("results book results.csv").exit_code == 0
@@ -615,38 +586,21 @@ test "a held collection that's dropped after a failed build isn't charged" with 
 }
 
 test "the next day's build tells of the failed one that it finishes" with scenarios {
-  with_book(() => {
+  with_files(usual_book, () => {
     fail_a_build()
     write_file("one.csv", "{due_header}di-1,di,gym,2027-01-12,core,5\n")
     expect run_command("build book one.csv") == CommandResult {
       stdout: "book/runs/0002/2027-01-12_core_gym.json: 1 first, 0 recurring, 5 cents\n"
         + "held: 2 in book/held.csv\n",
-      stderr: "{warning}sequencer: finished an earlier build, whose files are in book/runs/0001\n",
+      stderr: finished_first_run,
     }
   })
-}
-
-const most_file_operations = 240  // More than any command here makes.
-
-// Runs the command, and calls `interrupt` with its process just before the given file operation.
-fn run_interrupted(command: Str, operation: Int, interrupt: concurrent fn(Int)) {
-  (_, outcome) = sim.pause_at_file_operation(
-    operation,
-    1m,
-    () => run_command(command),
-    caller => interrupt(caller),
-  )
-  if operation == most_file_operations { expect outcome is none }
-}
-
-fn kill_build_at(operation: Int) {
-  run_interrupted("build book due.csv", operation, caller => sim.kill(caller))
 }
 
 test "whatever fails, the check never refuses a book that only the program has changed"
     with scenarios {
   set_time_limit(300s)
-  with_book(() => {
+  with_files(usual_book, () => {
     write_file("one.csv", "{due_header}di-1,di,gym,2027-01-12,core,5\n")
     expect run_command("build book one.csv").exit_code == 0
 
@@ -658,29 +612,27 @@ test "whatever fails, the check never refuses a book that only the program has c
   })
 }
 
-test "nor does it, whatever the ids, dates and amounts" (collection: collection.Collection)
-    with scenarios {
-  with_book(() => {
+test "nor does it, whatever the ids, dates and amounts" (collection: Collection) with scenarios {
+  with_files(usual_book, () => {
     write_file("book/history.csv", history_header)
     write_file("due.csv", tables.write_collections([collection]))
     expect run_command("build book due.csv").stdout.starts_with("book/runs/0001/")
     expect run_command("missing book") == printed(history_header)
 
     // The row that's listed for it is the one that was lost.
-    saved = read_file("book/history.csv") else panic("the book has lost a file")
+    saved = contents_of("book/history.csv")
     write_file("book/history.csv", history_header)
     expect run_command("missing book") == printed(saved)
   })
 }
 
 test "a stopped build is finished before the check, and so its files are checked" with scenarios {
-  with_book(() => {
+  with_files(usual_book, () => {
     fail_a_build()
     write_file("book/history.csv", history)
     expect run_command("build book due.csv") == CommandResult {
       exit_code: 1,
-      stderr: "{warning}sequencer: finished an earlier build, whose files are in book/runs/0001\n"
-        + forgotten("3 sent entries", "ann-2 in {sent_path}").stderr,
+      stderr: finished_first_run + forgotten("3 sent entries", "ann-2 in {sent_path}").stderr,
     }
   })
 }
@@ -688,8 +640,8 @@ test "a stopped build is finished before the check, and so its files are checked
 test "wherever a build is killed, putting the old history back charges nobody twice"
     with scenarios {
   set_time_limit(120s)
-  with_book(() => {
-    kill_build_at(each(1..=most_file_operations))
+  with_files(usual_book, () => {
+    _ = run_killed("build book due.csv", each(1..=most_file_operations))
     write_file("book/history.csv", history)
     next = run_command("build book due.csv")
     expect next.exit_code == if next.stderr.contains("lacks or misstates 3 sent") { 1 } else { 0 }
@@ -707,7 +659,7 @@ table HandEdit  | file_name: Str {
 
 fn HandEdit.make(self) {
   path = "book/{@file_name}"
-  had = read_file(path) else panic("the book has lost a file")
+  had = contents_of(path)
   write_file(path, match self {
     :add_past => "{had}di-1,di,gym,2026-01-05,core,5,first,settled\n"
     :add_held => "{had}di-1,di,gym,2027-01-05,core,5\n"
@@ -719,9 +671,9 @@ test "wherever a build is killed, no command undoes what's then edited by hand" 
   set_time_limit(120s)
   (operation, hand_edit) = (each(1..=most_file_operations), each(HandEdit.all))
   (path, unfinished) = ("book/{hand_edit.file_name}", "book/.committed/{hand_edit.file_name}")
-  with_book(() => {
+  with_files(usual_book, () => {
     write_file("book/held.csv", due_header)
-    kill_build_at(operation)
+    _ = run_killed("build book due.csv", operation)
     unedited = read_file(path)
     hand_edit.make()
     edited = read_file(path)
@@ -763,8 +715,9 @@ test "an edit by hand isn't undone by a command that read the book before it" wi
     ("results book results.csv", "results.csv"),
     ("correct book results.csv", "results.csv"),
   )
-  with_book(
-    () => expect_edit_is_kept(command, input, "book/history.csv", () => HandEdit.add_past.make())
+  with_files(
+    usual_book,
+    () => expect_edit_is_kept(command, input, "book/history.csv", () => HandEdit.add_past.make()),
   )
 }
 
@@ -788,7 +741,7 @@ test "nor is an edit anywhere in a large table, even one that keeps its size" wi
   was = start + rows.map(each => "{each}{ending}\n").join("")
   edited = was.replace(rows[row] + ending, rows[row] + edited_ending)
   expect edited != was and edited.size == was.size
-  with_book(() => {
+  with_files(usual_book, () => {
     write_file(path, was)
     expect_edit_is_kept(command, input, path, () => write_file(path, edited))
   })
@@ -796,15 +749,15 @@ test "nor is an edit anywhere in a large table, even one that keeps its size" wi
 
 test "init never takes over a file that a build could have left" with scenarios {
   set_time_limit(120s)
-  with_book(() => {
-    kill_build_at(each(1..=most_file_operations))
+  with_files(usual_book, () => {
+    _ = run_killed("build book due.csv", each(1..=most_file_operations))
     for path, contents in all_files() {
       inside = path.strip_prefix("book/") else continue
       other = "other-{inside.replace("/", "-")}"
       write_file("{other}/{inside}", contents)
       before = all_files()
       expect run_command("init {other}")
-        == stopped(2, "{other}/{inside.cut('/').0}: it already exists")
+        == failed(2, "{other}/{inside.cut('/').0}: it already exists")
       expect all_files() == before
     }
   })
@@ -820,9 +773,9 @@ test "wherever a build is killed, a command that adds to runs/ names the folder"
     "build book one.csv",
     "build book typo.csv",
   )
-  with_book(() => {
+  with_files(usual_book, () => {
     write_file("one.csv", "{due_header}di-1,di,gym,2027-01-12,core,5\n")
-    kill_build_at(each(1..=most_file_operations))
+    _ = run_killed("build book due.csv", each(1..=most_file_operations))
     before = all_files()
     next = run_command(command)
     for path, _ in all_files() {
@@ -843,10 +796,10 @@ fn mode_of(path: Str) -> Int? {
 }
 
 test "a private history is never copied to where others can read it" with scenarios {
-  with_book(() => {
+  with_files(usual_book, () => {
     main_host()
       .run_function(() => file_details.chmod("book/history.csv", 0o600) catch e { panic("{e}") })
-    kill_build_at(each(1..=most_file_operations))
+    _ = run_killed("build book due.csv", each(1..=most_file_operations))
     for path, contents in all_files() {
       if contents.contains("ann-1") { expect mode_of(path) == 0o600 }
     }
@@ -865,12 +818,12 @@ test "two commands at once act as if one ran after the other" (
   second: Concurrent,
 ) with scenarios {
   set_time_limit(120s)
-  with_book(() => check_concurrent(first.arguments, second.arguments))
+  with_files(usual_book, () => check_concurrent(first.arguments, second.arguments))
 }
 
 test "a build of held.csv reads it as another build left it" with scenarios {
   set_time_limit(120s)
-  with_book(() => {
+  with_files(usual_book, () => {
     write_file("book/held.csv", "{due_header}ann-9,ann,gym,2027-01-05,core,5\n")
     write_file("moved.csv", "{due_header}ann-9,ann,gym,2027-01-20,core,5\n")
     check_concurrent("build book book/held.csv", "build book moved.csv")

@@ -2,6 +2,12 @@
 import time
 import ./collection { Cents, Collection, Id }
 
+// A header is a whole line, with its line break.
+pub const due_columns = "id,mandate,creditor,date,scheme,amount_cents"
+pub const due_header = "{due_columns}\n"
+pub const history_header = "{due_columns},sequence,status\n"
+pub const schemes_header = "scheme,first_lead,recurring_lead,max_ahead,max_late\n"
+
 pub fn january(day: Int) -> time.Date { time.Date.of(2027, 1, day) else panic("no such day") }
 
 pub fn sample(

@@ -1,7 +1,4 @@
-import ./samples { january, sample }
-
-const due_header = "id,mandate,creditor,date,scheme,amount_cents"
-const history_header = "id,mandate,creditor,date,scheme,amount_cents,sequence,status"
+import ./samples { due_columns, due_header, history_header, january, sample, schemes_header }
 
 test "columns are found by name, in a file as a spreadsheet saves it" {
   text =
@@ -28,7 +25,7 @@ test "any history reads back as it was written" (records: List<Record>) {
 }
 
 fn problem_in(mandate: Str = "m", date: Str = "2027-01-11", amount: Str = "100") -> Text {
-  _ = parse_collections("{due_header}\na,{mandate},acme,{date},core,{amount}\n") catch bad {
+  _ = parse_collections("{due_header}a,{mandate},acme,{date},core,{amount}\n") catch bad {
     return bad.message
   }
 
@@ -54,7 +51,7 @@ test "a date or an id that could be misread is refused" {
 }
 
 test "a header with a missing or unknown column is refused" {
-  expect parse_collections(each("", "id,mandate\n", "{due_header},currency\n")) fails BadTable {
+  expect parse_collections(each("", "id,mandate\n", "{due_columns},currency\n")) fails BadTable {
     message: "the header must have these columns: id,mandate,creditor,date,scheme,amount_cents",
     ..,
   }
@@ -69,7 +66,7 @@ const two_records = """
 
 test "a history is written as it was read" {
   expect write_history(parse_history(two_records)) == two_records
-  expect write_history(History.new()) == "{history_header}\n"
+  expect write_history(History.new()) == history_header
 }
 
 test "a history that breaks the rules is refused" {
@@ -92,8 +89,6 @@ test "results are applied and counted" {
   }
 }
 
-const schemes_header = "scheme,first_lead,recurring_lead,max_ahead,max_late"
-
 test "a scheme's numbers are found by name" {
   text = "max_late,max_ahead,recurring_lead,first_lead,scheme\n365,14,0,5.0,core\n"
   expect parse_schemes(text).get("core")
@@ -104,11 +99,11 @@ test "each of them is a whole number from 0 to 365" {
   var cells: List<Text> = ["core", "5", "2", "14", "10"]
   column = each(1..=4)
   cells[column] = each("-1", "366", "5.5", "", "five")
-  expect parse_schemes("{schemes_header}\n{cells.join(",")}\n") fails BadTable { .. }
+  expect parse_schemes("{schemes_header}{cells.join(",")}\n") fails BadTable { .. }
 }
 
 test "a scheme can't be there twice, even with the same numbers" {
-  expect parse_schemes("{schemes_header}\ncore,5,2,14,10\ncore,5,2,14,10\n") fails BadTable {
+  expect parse_schemes("{schemes_header}core,5,2,14,10\ncore,5,2,14,10\n") fails BadTable {
     message: "the scheme core has a row already, on line 3",
   }
 }

@@ -3,8 +3,9 @@
 import json
 import random
 import time
-import server/scenarios { CommandResult, main_host, read_file, run_command, write_file }
-import ./main
+import server/scenarios { CommandResult, read_file, run_command, write_file }
+import ../samples { due_header, history_header, schemes_header }
+import ./helpers { all_files, contents_of, printed, with_files }
 
 type Customer = ann | bo | cy
 type Creditor = gym | pool | spa
@@ -74,9 +75,6 @@ data Model {
 
 // What the files say of one collection.
 data Filed { id: Text, mandate: Text, sequence: Text, cents: Int, file: Text, path: Text }
-
-const due_header = "id,mandate,creditor,date,scheme,amount_cents"
-const history_header = "{due_header},sequence,status"
 
 fn Listed.file(self) -> Text { "{@date}_{@debit.scheme()}_{@debit.creditor}.json" }
 
@@ -159,9 +157,13 @@ fn list_rows(number: Int, rows: Rows, model: Model, today: time.Date? = none) ->
   listed
 }
 
+fn write_due(listed: [Listed]) {
+  write_file("due.csv", due_header + listed.map(each => "{each.line()}\n").join(""))
+}
+
 fn play_build(number: Int, round: Round, edit model: Model) {
   listed = list_rows(number, round.rows, model)
-  write_file("due.csv", "{due_header}\n" + listed.map(each => "{each.line()}\n").join(""))
+  write_due(listed)
   command = "build book due.csv --workers {round.workers}"
   build = run_command(command)
 
@@ -273,7 +275,7 @@ fn play_corrections(corrections: Corrections, edit sent: List<Sent>) {
 }
 
 fn sorted_rows(path: Str) -> List<Text> {
-  contents = read_file(path) else panic("the book has lost a file")
+  contents = contents_of(path)
   contents.lines()[1..].map(row => "{row}").sorted()
 }
 
@@ -282,7 +284,7 @@ fn expect_book_agrees(model: Model) {
   expect sorted_rows("book/held.csv") == model.held.map(each => each.line()).sorted()
 
   // runs/ has just the files that were reported, as they were then.
-  var run_files = main_host().edit_disk(disk => disk.files)
+  var run_files = all_files()
   run_files.retain((path, _) => path.starts_with("book/runs/"))
   expect run_files == model.run_files
 
@@ -292,16 +294,14 @@ fn expect_book_agrees(model: Model) {
     status += "{customer},{model.next_for(customer)},{pending}\n"
   }
 
-  expect run_command("status book") == CommandResult { stdout: status }
-  expect run_command("missing book") == CommandResult { stdout: "{history_header}\n" }
+  expect run_command("status book") == printed(status)
+  expect run_command("missing book") == printed(history_header)
 }
 
-fn saved_history() -> Text {
-  read_file("book/history.csv") else panic("the book has lost its history")
-}
+fn saved_history() -> Text { contents_of("book/history.csv") }
 
 fn play(rounds: [Round], afterwards: fn(Model)) {
-  scenarios.run(main.main, autostart: false, () => {
+  with_files([], () => {
     expect run_command("init book").exit_code == 0
     var model = Model {}
     for number, round in rounds {
@@ -456,15 +456,14 @@ fn Morning.expected(self, today: time.Date, due: [Listed], model: Model) -> Expe
 
 fn play_daily_build(number: Int, morning: Morning, today: time.Date, edit model: Model) {
   listed = list_rows(number, morning.round.rows, model, today)
-  write_file("due.csv", "{due_header}\n" + listed.map(each => "{each.line()}\n").join(""))
+  write_due(listed)
   write_file(
     "book/closed.csv",
     "date\n" + morning.closed.map(days => "{plus(today, days)}\n").join(""),
   )
   write_file(
     "book/schemes.csv",
-    "scheme,first_lead,recurring_lead,max_ahead,max_late\n"
-      + "core,{morning.core.cells()}\nb2b,{morning.b2b.cells()}\n",
+    schemes_header + "core,{morning.core.cells()}\nb2b,{morning.b2b.cells()}\n",
   )
   command = "build book due.csv --today {today} --workers {morning.round.workers}"
   build = run_command(command)
@@ -523,7 +522,7 @@ fn play_daily_build(number: Int, morning: Morning, today: time.Date, edit model:
 fn repeat_builds(edit model: Model) {
   var sent_ids = Set.of(model.sent.map(sent => sent.listed.id))
   for (command, listed) in copy model.builds {
-    write_file("due.csv", "{due_header}\n" + listed.map(each => "{each.line()}\n").join(""))
+    write_due(listed)
     for again in [command, "build book due.csv"] {
       // A row is later than what was sent only if another build has listed it with an earlier date.
       history = saved_history()
@@ -539,7 +538,7 @@ fn repeat_builds(edit model: Model) {
 }
 
 fn play_mornings(mornings: [Morning]) {
-  scenarios.run(main.main, autostart: false, () => {
+  with_files([], () => {
     expect run_command("init book").exit_code == 0
     var model = Model {}, today = time.Date { year: 2026, month: 12, day: 21 }
     for number, morning in mornings {
@@ -634,11 +633,8 @@ fn Model.missing(self) -> List<Filed> {
 
 // Lists all that was ever sent, and expects none of it to go out again.
 fn expect_nothing_sent_again(model: Model) {
-  write_file(
-    "due.csv",
-    "{due_header}\n" + model.sent.map(each => "{each.listed.line()}\n").join(""),
-  )
-  before = main_host().edit_disk(disk => disk.files)
+  write_due(model.sent.map(sent => sent.listed))
+  before = all_files()
   missing = model.missing()
   build = run_command("build book due.csv")
   first = missing.first() else {
@@ -649,7 +645,7 @@ fn expect_nothing_sent_again(model: Model) {
   expect build.exit_code == 1 and build.stdout == ""
   expect build.stderr.contains("{missing.size} sent")
   expect build.stderr.contains("{first.id} in {first.path}")
-  expect main_host().edit_disk(disk => disk.files) == before
+  expect all_files() == before
 }
 
 fn cell(row: Str, column: Column) -> Str { row.split(',').list()[Int(column)] }
@@ -670,8 +666,8 @@ fn repair(listed: [Str], model: Model) {
     }
   }
 
-  write_file("book/history.csv", "{history_header}\n" + rows.map((_, row) => "{row}\n").join(""))
-  expect run_command("missing book") == CommandResult { stdout: "{history_header}\n" }
+  write_file("book/history.csv", history_header + rows.map((_, row) => "{row}\n").join(""))
+  expect run_command("missing book") == printed(history_header)
 
   results = model.sent
     .filter(sent => not sent.was_corrected)
@@ -691,7 +687,7 @@ fn play_loss(loss: Loss, model: Model) {
 
   rows = model.missing().map(entry => Sent { ..model.sent_as(entry), answers: [] }.line() + "\n")
   listed = run_command("missing book")
-  expect listed == CommandResult { stdout: "{history_header}\n" + rows.join("") }
+  expect listed == printed(history_header + rows.join(""))
 
   repair(listed.stdout.lines()[1..], model)
   expect_book_agrees(model)

@@ -2,15 +2,16 @@
 // finished.
 import fnv
 import io
-import sim
 import server/scenarios {
   CommandResult, check_all_or_nothing, main_host, read_file, remove_file, run_command,
   set_disk_fault, start_command, write_file,
 }
-import ./main
-
-const due_header = "id,mandate,creditor,date,scheme,amount_cents\n"
-const history_header = "id,mandate,creditor,date,scheme,amount_cents,sequence,status\n"
+import ../samples { due_header, history_header }
+import ./books { new_book, schemes }
+import ./helpers {
+  all_files, contents_of, finished_first_run, most_file_operations, printed, run_interrupted,
+  run_killed, warning, with_files,
+}
 
 const ann_due = "ann-1,ann,gym,2027-01-14,core,2500\n"
 const ann_row = "ann-1,ann,gym,2027-01-14,core,2500,first,pending\n"
@@ -30,21 +31,6 @@ const bo_file = `{"creditor":"pool","date":"2027-01-18","scheme":"core","count":
 
 const build = "build book due.csv"
 
-// Runs a test's commands on a machine that has a new book.
-fn with_book(scene: fn()) {
-  files: List<(Str, [u8])> = [("book/history.csv", history_header)]
-  scenarios.run(main.main, autostart: false, files: files, scene)
-}
-
-// The fake disk gives a name that starts with a NUL to a file that was deleted while it was open.
-fn all_files() -> Map<Text, List<u8>> {
-  var files = main_host().edit_disk(disk => disk.files)
-  files.retain((path, _) => not path.starts_with("\0"))
-  files
-}
-
-fn printed(stdout: Str) -> CommandResult { CommandResult { stdout } }
-
 // Leaves a new book as a build of ann-1 does if it's killed just after its commit.
 fn commit_ann() {
   write_file("book/.committed/held.csv", due_header)
@@ -55,7 +41,7 @@ fn commit_ann() {
 }
 
 test "a stopped build whose files are already a run is finished without another" with scenarios {
-  with_book(() => {
+  with_files(new_book, () => {
     commit_ann()
     write_file("book/runs/0001/{ann_name}", ann_file)
     write_file("due.csv", due_header + ann_due)
@@ -82,7 +68,7 @@ test "a stopped build whose files are already a run is finished without another"
 
 test "one that has only some of its files in runs/ stops a command, which names an id"
     with scenarios {
-  with_book(() => {
+  with_files(new_book, () => {
     write_file("book/held.csv", due_header)
     write_file("book/history.csv", history_header + ann_row + bo_row)
     write_file("book/.committed/held.csv.replaces", "missing")
@@ -105,16 +91,14 @@ test "one that has only some of its files in runs/ stops a command, which names 
 
 test "a stopped build that has no fingerprints, as an earlier release left it, is finished"
     with scenarios {
-  with_book(() => {
+  with_files(new_book, () => {
     commit_ann()
     for name in ["history.csv", "held.csv"] { remove_file("book/.committed/{name}.replaces") }
 
     // Nothing says which held.csv that build read, so any is replaced.
     if each(false, true) { write_file("book/held.csv", due_header + ann_due) }
-    expect run_command("status book") == CommandResult {
-      stdout: "mandate,next,pending\nann,held,1\n",
-      stderr: "{warning}sequencer: finished an earlier build, whose files are in book/runs/0001\n",
-    }
+    expect run_command("status book")
+      == CommandResult { stdout: "mandate,next,pending\nann,held,1\n", stderr: finished_first_run }
 
     expect read_file("book/runs/0001/{ann_name}") == ann_file
     expect read_file("book/held.csv") == due_header
@@ -124,7 +108,7 @@ test "a stopped build that has no fingerprints, as an earlier release left it, i
 
 test "a held.csv that's made after a build was stopped keeps it from being finished"
     with scenarios {
-  with_book(() => {
+  with_files(new_book, () => {
     commit_ann()
     write_file("book/held.csv", due_header + bo_due)
     expect run_command("status book") == CommandResult {
@@ -142,31 +126,13 @@ fn times_filed(id: Str) -> Int {
     .count((path, contents) => path.starts_with("book/runs/") and contents.contains("\"{id}\""))
 }
 
-const most_file_operations = 260  // More than a build here makes.
-
-// Runs the command, and calls `interrupt` with its process just before the given file operation.
-fn run_interrupted<T: Owned>(
-  command: Str,
-  operation: Int,
-  interrupt: concurrent fn(Int) -> T,
-) -> (CommandResult, T?) {
-  outcome = sim.pause_at_file_operation(
-    operation,
-    1m,
-    () => run_command(command),
-    caller => interrupt(caller),
-  )
-  if operation == most_file_operations { expect outcome.1 is none }
-  outcome
-}
-
 test "wherever a build is killed, putting back a backup from then charges nobody twice"
     with scenarios {
   set_time_limit(120s)
   operation = each(1..=most_file_operations)
-  with_book(() => {
+  with_files(new_book, () => {
     write_file("due.csv", due_header + ann_due + bo_due)
-    _ = run_interrupted(build, operation, caller => sim.kill(caller))
+    _ = run_killed(build, operation)
     backup = all_files()
     expect run_command(build).exit_code == 0
     for path, contents in backup { write_file(path, contents) }
@@ -201,7 +167,7 @@ fn commit_two(has_placed_tables: Bool) {
   write_file("book/.committed/files/{bo_name}", bo_file)
   if not has_placed_tables { return }
   for name in ["history.csv", "held.csv"] {
-    write_file("book/{name}", read_file("book/.committed/{name}") else panic("it was written"))
+    write_file("book/{name}", contents_of("book/.committed/{name}"))
     remove_file("book/.committed/{name}")
   }
 }
@@ -268,7 +234,10 @@ test "whatever is in runs/, no command files it again by finishing a stopped bui
   has_placed_tables: Bool,
 ) with scenarios {
   set_time_limit(120s)
-  with_book(() => expect_nothing_filed_again(runs.map(run => run), command, has_placed_tables))
+  with_files(
+    new_book,
+    () => expect_nothing_filed_again(runs.map(run => run), command, has_placed_tables),
+  )
 }
 
 // Generated folders seldom have just the build's files.
@@ -278,12 +247,12 @@ test "nor does it when they're all there, with any other file beside them or in 
   (other, command) = (each(Stray.all), each(Command.all))
   runs: List<List<Stray>> =
     each([[:ann, :bo, other]], [[other], [:ann_renamed, :bo]], [[:ann, :bo], [other]])
-  with_book(() => expect_nothing_filed_again(runs, command, has_placed_tables: false))
+  with_files(new_book, () => expect_nothing_filed_again(runs, command, has_placed_tables: false))
 }
 
 test "whatever fails, a build whose files are already a run can still be finished" with scenarios {
   set_time_limit(300s)
-  with_book(() => {
+  with_files(new_book, () => {
     commit_two(has_placed_tables: false)
     write_file("book/runs/0001/{ann_name}", ann_file)
     write_file("book/runs/0001/{bo_name}", bo_file)
@@ -293,7 +262,7 @@ test "whatever fails, a build whose files are already a run can still be finishe
 }
 
 test "no folder is added for files that were moved into runs/ by hand" with scenarios {
-  with_book(() => {
+  with_files(new_book, () => {
     commit_ann()
     write_file("book/runs/0001/{ann_name}", ann_file)
     remove_file("book/.committed/files/{ann_name}")
@@ -304,7 +273,7 @@ test "no folder is added for files that were moved into runs/ by hand" with scen
 
 test "a sent file that's damaged keeps a stopped build waiting, as it may have one of its ids"
     with scenarios {
-  with_book(() => {
+  with_files(new_book, () => {
     commit_ann()
     write_file("book/runs/0001/{ann_name}", ann_file.trim_suffix("}"))
     ran = each(Command.all).run()
@@ -319,7 +288,7 @@ test "a sent file that's damaged keeps a stopped build waiting, as it may have o
 test "following the advice files each collection once, whether or not the file has gone"
     with scenarios {
   (has_gone, has_placed_tables) = (each(false, true), each(false, true))
-  with_book(() => {
+  with_files(new_book, () => {
     commit_two(has_placed_tables)
     write_file("book/runs/0001/{ann_name}", ann_file)
     write_file("due.csv", due_header + ann_due + bo_due)
@@ -348,22 +317,16 @@ test "following the advice files each collection once, whether or not the file h
 
 const daily_build = "build book due.csv --today 2027-01-07"
 
-const warning = "sequencer: warning: a stopped build's collections go out even if they've since "
-  + "been deleted from held.csv\n"
-
 // Holds the rows in a book that has a calendar, with nothing else due.
 fn hold(rows: Str) {
   write_file("book/held.csv", due_header + rows)
-  write_file(
-    "book/schemes.csv",
-    "scheme,first_lead,recurring_lead,max_ahead,max_late\ncore,5,2,14,10\n",
-  )
+  write_file("book/schemes.csv", schemes)
   write_file("due.csv", due_header)
 }
 
 test "a held collection that's deleted during a build isn't charged" with scenarios {
   other = each("", bo_due)
-  with_book(() => {
+  with_files(new_book, () => {
     hold(ann_due + other)
     set_disk_fault(:stalled("due.csv"))
     process = start_command(daily_build)
@@ -382,13 +345,13 @@ test "a held collection that's deleted during a build isn't charged" with scenar
 
 test "one that's deleted once a build has been committed is charged, but with a warning"
     with scenarios {
-  with_book(() => {
+  with_files(new_book, () => {
     hold("")
     commit_ann()
     write_file("book/.committed/held.csv.replaces", fnv.hash_64(due_header + ann_due).hex(16))
     expect run_command(daily_build) == CommandResult {
       stdout: "no new files, and the latest are in book/runs/0001\n",
-      stderr: "{warning}sequencer: finished an earlier build, whose files are in book/runs/0001\n",
+      stderr: finished_first_run,
     }
   })
 }
@@ -403,7 +366,7 @@ table Stopper   | file_name: Str {
 // Returns false if the build has already moved ann-1 from that table or into it.
 fn Stopper.make(self) -> Bool {
   path = "book/{@file_name}"
-  had = read_file(path) else panic("the book has lost a file")
+  had = contents_of(path)
   if had.contains("ann-1") == (self is :enter_as_sent) { return false }
   match self {
     :delete_row => write_file(path, had.replace(ann_due, ""))
@@ -412,6 +375,12 @@ fn Stopper.make(self) -> Bool {
   }
 
   true
+}
+
+// The fake disk keeps a file that was deleted while it was open, by a name that starts with a NUL.
+fn without_deleted(take files: Map<Text, List<u8>>) -> Map<Text, List<u8>> {
+  files.retain((path, _) => not path.starts_with("\0"))
+  files
 }
 
 test "whenever a table is edited during a build, the edit counts or there's a warning"
@@ -425,7 +394,7 @@ test "whenever a table is edited during a build, the edit counts or there's a wa
     (Stopper.enter_as_sent, bo_due, daily_build),
   )
   operation = each(1..=most_file_operations)
-  with_book(() => {
+  with_files(new_book, () => {
     hold(ann_due + other)
     (ran, paused) = run_interrupted(command, operation, _ => (stopper.make(), all_files()))
     some((true, files)) = paused else return
@@ -445,7 +414,7 @@ test "whenever a table is edited during a build, the edit counts or there's a wa
     // The build read the edit, or else it saved nothing.
     if ran.exit_code != 0 {
       edited.retain((path, _) => not path.starts_with("book/.draft/"))
-      expect ran.exit_code == 2 and all_files() == edited
+      expect ran.exit_code == 2 and without_deleted(all_files()) == without_deleted(edited)
     }
 
     expect run_command(daily_build).exit_code == 0
@@ -458,9 +427,9 @@ test "wherever a build is killed, what's then deleted isn't charged without a wa
   set_time_limit(300s)
   (other, command) = each(("", Command.status), ("", Command.build), (bo_due, Command.results))
   operation = each(1..=most_file_operations)
-  with_book(() => {
+  with_files(new_book, () => {
     hold(ann_due + other)
-    _ = run_interrupted(daily_build, operation, caller => sim.kill(caller))
+    _ = run_killed(daily_build, operation)
     if not Stopper.delete_row.make() { return }
     if command.run().stderr.contains(warning) { return }
     expect run_command(daily_build).exit_code == 0 and times_filed("ann-1") == 0
@@ -470,11 +439,11 @@ test "wherever a build is killed, what's then deleted isn't charged without a wa
 test "nor is it if the command that finishes the build is killed too" with scenarios {
   set_time_limit(120s)
   operation = each(1..=most_file_operations)
-  with_book(() => {
+  with_files(new_book, () => {
     hold("")
     commit_ann()
     write_file("book/.committed/held.csv.replaces", fnv.hash_64(due_header + ann_due).hex(16))
-    (killed, _) = run_interrupted("status book", operation, caller => sim.kill(caller))
+    killed = run_killed("status book", operation)
     expect killed.stderr.contains(warning) or times_filed("ann-1") == 0
   })
 }

@@ -1,18 +1,16 @@
 // These tests run `build --today` on a simulated machine.
-import file_details
-import sim
-import system
 import server/scenarios {
-  CommandResult, check_all_or_nothing, check_concurrent, main_host, read_file, remove_file,
-  run_command, write_file,
+  check_all_or_nothing, check_concurrent, main_host, read_file, remove_file, run_command,
+  write_file,
 }
-import ./main
+import ../samples { due_header, history_header }
+import ./books { schemes }
+import ./helpers {
+  Files, all_files, contents_of, expect_failure, make_link, most_file_operations, printed,
+  run_killed, with_files,
+}
 
-const due_header = "id,mandate,creditor,date,scheme,amount_cents\n"
-const history_header = "id,mandate,creditor,date,scheme,amount_cents,sequence,status\n"
 const history = history_header + "cy-0,cy,gym,2026-12-11,core,900,first,settled\n"
-const schemes = "scheme,first_lead,recurring_lead,max_ahead,max_late\ncore,5,2,14,10\n"
-
 const due = due_header + """
   ann-1,ann,gym,2027-01-11,core,2500
   ann-2,ann,pool,2027-01-18,core,700
@@ -25,28 +23,16 @@ const due = due_header + """
 
 const daily_build = "build book due.csv --today 2027-01-07"
 
-// Runs a test's commands on a machine that has a book, in which Cy is recurring.
-fn with_book(scene: fn()) {
-  files: List<(Str, [u8])> = [
-    ("book/history.csv", history),
-    ("book/schemes.csv", schemes),
-    ("due.csv", due),
-  ]
-  scenarios.run(main.main, autostart: false, files: files, scene)
-}
-
-fn printed(stdout: Str) -> CommandResult { CommandResult { stdout } }
-
-// Expects the command to stop with the message, and to save nothing.
-fn expect_stopped(command: Str, exit_code: Int, message: Str) {
-  before = main_host().edit_disk(disk => disk.files)
-  expect run_command(command) == CommandResult { exit_code, stderr: "sequencer: {message}\n" }
-  expect main_host().edit_disk(disk => disk.files) == before
-}
+// Cy is recurring in this book.
+const daily_book: Files = [
+  ("book/history.csv", history),
+  ("book/schemes.csv", schemes),
+  ("due.csv", due),
+]
 
 test "a build goes by the calendar, can be repeated, and sends what's held on a later day"
     with scenarios {
-  with_book(() => {
+  with_files(daily_book, () => {
     expect run_command(daily_build) == printed("""
       book/runs/0001/2027-01-11_core_gym.json: 0 first, 2 recurring, 1000 cents
       book/runs/0001/2027-01-14_core_gym.json: 1 first, 0 recurring, 2500 cents
@@ -81,7 +67,7 @@ test "a build goes by the calendar, can be repeated, and sends what's held on a 
       """)
 
     write_file("due.csv", "{due_header}ann-1,ann,gym,2027-01-15,core,2500\n")
-    expect_stopped(
+    expect_failure(
       "build book due.csv --today 2027-01-18",
       1,
       "collection ann-1 was sent with other details, and a new attempt needs a new id",
@@ -91,7 +77,7 @@ test "a build goes by the calendar, can be repeated, and sends what's held on a 
 
 test "closed days count for each scheme, and a returned first has a first's lead again"
     with scenarios {
-  with_book(() => {
+  with_files(daily_book, () => {
     write_file("book/history.csv", "{history}ann-1,ann,gym,2027-03-11,core,2500,first,returned\n")
     write_file("book/schemes.csv", "{schemes}b2b,1,0,14,5\n")
     write_file("book/closed.csv", "date\n2027-03-29\n2027-03-26\n2027-03-29\n2027-04-08\n")
@@ -119,7 +105,7 @@ test "closed days count for each scheme, and a returned first has a first's lead
 
 test "an overdue collection is named, and held until it's listed with a date that works"
     with scenarios {
-  with_book(() => {
+  with_files(daily_book, () => {
     write_file("book/history.csv", "{history}bo-1,bo,gym,2026-12-01,core,1200,first,pending\n")
     write_file(
       "book/held.csv",
@@ -161,7 +147,7 @@ test "an overdue collection goes out if its own date comes to work again" with s
     ),
     ("book/schemes.csv", schemes.replace("14,10", "14,11"), "1 first, 0", 14),
   )
-  with_book(() => {
+  with_files(daily_book, () => {
     write_file("book/held.csv", "{due_header}bo-1,bo,gym,2027-01-03,core,1200\n")
     expect run_command("build book --today 2027-01-07")
       == printed("no new files\nheld: 1 in book/held.csv\noverdue: bo-1\n")
@@ -175,9 +161,9 @@ test "an overdue collection goes out if its own date comes to work again" with s
 }
 
 test "a scheme with no row is named, even if its collection would only be held" with scenarios {
-  with_book(() => {
+  with_files(daily_book, () => {
     write_file("book/held.csv", "{due_header}di-1,di,gym,2027-06-01,b2b,40000\n")
-    expect_stopped(
+    expect_failure(
       daily_build,
       1,
       "collection di-1 has the scheme b2b, which has no row in schemes.csv",
@@ -186,7 +172,7 @@ test "a scheme with no row is named, even if its collection would only be held" 
 }
 
 test "what was sent needs no row for its scheme, whether it's listed or held" with scenarios {
-  with_book(() => {
+  with_files(daily_book, () => {
     write_file("book/history.csv", history.replace("core", "old"))
     write_file("book/held.csv", "{due_header}cy-0,cy,gym,2026-12-10,old,900\n")
     write_file("due.csv", "{due_header}cy-0,cy,gym,2026-12-11,old,900\n")
@@ -202,19 +188,19 @@ test "a bad table stops the build, even if nothing is due" with scenarios {
     ("schemes.csv", "{schemes}core,1,0,14,5\n", "the scheme core has a row already, on line 3"),
     ("closed.csv", "date\n26/03/2027\n", "date: must be a date, such as 2026-01-02, on line 2"),
   )
-  with_book(() => {
+  with_files(daily_book, () => {
     write_file("book/{name}", contents)
-    expect_stopped(each(daily_build, "build book --today 2027-01-07"), 1, "book/{name}: {message}")
+    expect_failure(each(daily_build, "build book --today 2027-01-07"), 1, "book/{name}: {message}")
   })
 }
 
 test "schemes.csv has to be there, but the check against runs/ comes first" with scenarios {
-  with_book(() => {
+  with_files(daily_book, () => {
     expect run_command(daily_build).exit_code == 0
     remove_file("book/schemes.csv")
-    expect_stopped(daily_build, 2, "book/schemes.csv: no such file or folder")
+    expect_failure(daily_build, 2, "book/schemes.csv: no such file or folder")
     write_file("book/history.csv", history)
-    expect_stopped(
+    expect_failure(
       daily_build,
       1,
       "history.csv lacks or misstates 4 sent entries, starting with cy-2 in "
@@ -224,24 +210,19 @@ test "schemes.csv has to be there, but the check against runs/ comes first" with
 }
 
 test "a closed.csv that can't be read isn't taken for none" with scenarios {
-  with_book(() => {
-    main_host().run_function(() => {
-      file_details.make_symlink(system.any_path("moved.csv"), "book/closed.csv") catch e {
-        panic("{e}")
-      }
-    })
-
-    expect_stopped(daily_build, 2, "book/closed.csv: no such file or folder")
+  with_files(daily_book, () => {
+    make_link("moved.csv", "book/closed.csv")
+    expect_failure(daily_build, 2, "book/closed.csv: no such file or folder")
     write_file("book/moved.csv", "date\n")
     main_host().edit_disk((edit disk) => disk.denied = ["book/closed.csv", "book/moved.csv"])
-    expect_stopped(daily_build, 2, "book/closed.csv: access is denied")
+    expect_failure(daily_build, 2, "book/closed.csv: access is denied")
   })
 }
 
 test "a build needs due files or a real date" with scenarios {
-  with_book(() => {
-    expect_stopped("build book", 2, "a build needs due files, --today or both (see --help)")
-    expect_stopped(
+  with_files(daily_book, () => {
+    expect_failure("build book", 2, "a build needs due files, --today or both (see --help)")
+    expect_failure(
       "build book due.csv --today {each("2027-02-30", "today")}",
       2,
       "--today must be a date, such as 2026-01-02 (see --help)",
@@ -250,14 +231,14 @@ test "a build needs due files or a real date" with scenarios {
 }
 
 test "collections that move into one file are refused if its total is too large" with scenarios {
-  with_book(() => {
+  with_files(daily_book, () => {
     write_file("due.csv", "{due}cy-4,cy,gym,2027-01-10,core,{Int.max_value()}\n")
-    expect_stopped(daily_build, 1, "the total of 2027-01-11_core_gym.json is too large")
+    expect_failure(daily_build, 1, "the total of 2027-01-11_core_gym.json is too large")
   })
 }
 
 test "without --today, the tables aren't read, and no date moves" with scenarios {
-  with_book(() => {
+  with_files(daily_book, () => {
     for name in ["schemes.csv", "closed.csv"] { write_file("book/{name}", "not a table") }
     write_file("book/held.csv", "{due_header}cy-1,cy,gym,2027-01-11,core,900\n")
     write_file("due.csv", "{due_header}cy-2,cy,gym,2027-01-09,b2b,100\n")
@@ -269,7 +250,7 @@ test "without --today, the tables aren't read, and no date moves" with scenarios
     write_file("due.csv", "{due_header}cy-2,cy,gym,2027-01-08,b2b,100\n")
     expect run_command("build book due.csv").stdout.contains("skipped: 1 already sent")
     write_file("due.csv", "{due_header}cy-2,cy,gym,2027-01-10,b2b,100\n")
-    expect_stopped(
+    expect_failure(
       "build book due.csv",
       1,
       "collection cy-2 was sent with other details, and a new attempt needs a new id",
@@ -279,7 +260,7 @@ test "without --today, the tables aren't read, and no date moves" with scenarios
 
 test "a build without --today can be repeated once a daily build has moved one of its rows"
     with scenarios {
-  with_book(() => {
+  with_files(daily_book, () => {
     rows = "{due_header}ann-1,ann,gym,2027-01-14,core,2500\nann-2,ann,gym,2027-01-16,core,700\n"
     write_file("due.csv", rows)
     expect run_command("build book due.csv").exit_code == 0
@@ -295,7 +276,7 @@ test "a build without --today can be repeated once a daily build has moved one o
 
       """)
     write_file("later.csv", "{due_header}ann-2,ann,gym,2027-01-20,core,700\n")
-    expect_stopped(
+    expect_failure(
       "build book later.csv",
       1,
       "collection ann-2 was sent with other details, and a new attempt needs a new id",
@@ -313,32 +294,23 @@ fn hold_two() {
 
 test "whatever fails, a daily build is saved whole or not at all" with scenarios {
   set_time_limit(300s)
-  with_book(() => {
+  with_files(daily_book, () => {
     hold_two()
     check_all_or_nothing(daily_build, reads: ["status book", "missing book"])
   })
 }
 
-const most_file_operations = 260  // More than a build here makes.
-
 test "wherever it's killed, running it again leaves the book as one build would" with scenarios {
   set_time_limit(120s)
   operation = each(1..=most_file_operations)
-  with_book(() => {
+  with_files(daily_book, () => {
     hold_two()
     for name in ["history.csv", "held.csv", "schemes.csv"] {
-      write_file("calm/{name}", read_file("book/{name}") else panic("the book has lost a file"))
+      write_file("calm/{name}", contents_of("book/{name}"))
     }
 
     expect run_command(daily_build.replace("book", "calm")).exit_code == 0
-    (_, killed) = sim.pause_at_file_operation(
-      operation,
-      1m,
-      () => run_command(daily_build),
-      caller => sim.kill(caller),
-    )
-    if operation == most_file_operations { expect killed is none }
-
+    _ = run_killed(daily_build, operation)
     again = run_command(daily_build)
     expect again.exit_code == 0 and again.stdout.ends_with("overdue: cy-8\n")
     expect files_in("book/") == files_in("calm/")
@@ -347,7 +319,7 @@ test "wherever it's killed, running it again leaves the book as one build would"
 
 fn files_in(folder: Str) -> Map<Text, List<u8>> {
   var found = Map<Text, List<u8>>()
-  for path, contents in main_host().edit_disk(disk => disk.files) {
+  for path, contents in all_files() {
     if path.strip_prefix(folder) is some(inside) { found[inside] = contents }
   }
 
@@ -356,7 +328,7 @@ fn files_in(folder: Str) -> Map<Text, List<u8>> {
 
 test "two builds at once act as if one ran after the other" with scenarios {
   set_time_limit(120s)
-  with_book(() => {
+  with_files(daily_book, () => {
     hold_two()
     check_concurrent(
       daily_build,

@@ -1,11 +1,9 @@
 // These tests run `correct` on a simulated machine.
 import server/scenarios {
-  CommandResult, check_all_or_nothing, check_concurrent, main_host, read_file, run_command,
-  write_file,
+  check_all_or_nothing, check_concurrent, read_file, run_command, write_file,
 }
-import ./main
-
-const history_header = "id,mandate,creditor,date,scheme,amount_cents,sequence,status\n"
+import ../samples { due_header, history_header }
+import ./helpers { Files, all_files, expect_failure, printed, with_files }
 
 const history = history_header + """
   di-0,di,gym,2026-12-11,core,900,first,settled
@@ -36,8 +34,7 @@ const corrected = history_header + """
 
   """
 
-const due = """
-  id,mandate,creditor,date,scheme,amount_cents
+const due = due_header + """
   ann-2,ann,gym,2027-02-11,core,2500
   bo-1,bo,gym,2027-01-11,core,1200
   bo-2,bo,gym,2027-02-11,core,1200
@@ -47,25 +44,11 @@ const due = """
 
 const correct = "correct book fix.csv"
 
-// Runs a test's commands on a machine that has a book, in which four results are wrong.
-fn with_book(scene: fn()) {
-  files: List<(Str, [u8])> = [("book/history.csv", history), ("fix.csv", fix), ("due.csv", due)]
-  scenarios.run(main.main, autostart: false, files: files, scene)
-}
-
-fn all_files() -> Map<Text, List<u8>> { main_host().edit_disk(disk => disk.files) }
-
-fn printed(stdout: Str) -> CommandResult { CommandResult { stdout } }
-
-// Expects the command to stop with the message, and to save nothing.
-fn expect_stopped(command: Str, exit_code: Int, message: Str) {
-  before = all_files()
-  expect run_command(command) == CommandResult { exit_code, stderr: "sequencer: {message}\n" }
-  expect all_files() == before
-}
+// Four of this book's results are wrong.
+const wrong_book: Files = [("book/history.csv", history), ("fix.csv", fix), ("due.csv", due)]
 
 test "corrections change what's next, and can be given again" with scenarios {
-  with_book(() => {
+  with_files(wrong_book, () => {
     expect run_command(correct) == printed("corrected: 4 changed, 2 already right\n")
     expect read_file("book/history.csv") == corrected
     expect run_command("status book")
@@ -78,15 +61,15 @@ test "corrections change what's next, and can be given again" with scenarios {
       """)
 
     write_file("unsent.csv", "id,outcome\nann-2,settled\ncy-2,settled\n")
-    expect_stopped("correct book unsent.csv", 1, "unsent.csv: collection cy-2 was never sent")
+    expect_failure("correct book unsent.csv", 1, "unsent.csv: collection cy-2 was never sent")
     write_file("twice.csv", "id,outcome\nbo-2,settled\nbo-2,returned\n")
-    expect_stopped(
+    expect_failure(
       "correct book twice.csv",
       1,
       "twice.csv: collection bo-2 is listed with two different outcomes",
     )
     write_file("results.csv", "id,outcome\ndi-0,pending\n")
-    expect_stopped(
+    expect_failure(
       "results book results.csv",
       1,
       "results.csv: outcome: must be one of the allowed values (settled, returned, rejected), on line 2",
@@ -101,10 +84,10 @@ test "corrections change what's next, and can be given again" with scenarios {
 }
 
 test "results go by the corrected statuses" with scenarios {
-  with_book(() => {
+  with_files(wrong_book, () => {
     expect run_command(correct).exit_code == 0
     write_file("results.csv", "id,outcome\nbo-1,settled\n")
-    expect_stopped(
+    expect_failure(
       "results book results.csv",
       1,
       "results.csv: this result contradicts an earlier one, on line 2",
@@ -115,7 +98,7 @@ test "results go by the corrected statuses" with scenarios {
 }
 
 test "a file with only its header gives two zeros" with scenarios {
-  with_book(() => {
+  with_files(wrong_book, () => {
     write_file("fix.csv", each("id,outcome\n", "outcome,id"))
     expect run_command(correct) == printed("corrected: 0 changed, 0 already right\n")
     expect read_file("book/history.csv") == history
@@ -124,9 +107,9 @@ test "a file with only its header gives two zeros" with scenarios {
 
 test "an answer can't be withdrawn once the next first has gone, unless that's answered too"
     with scenarios {
-  with_book(() => {
+  with_files(wrong_book, () => {
     expect run_command("build book due.csv").exit_code == 0
-    expect_stopped(
+    expect_failure(
       correct,
       1,
       "fix.csv: collection cy-1 would be a second pending first on its mandate",
@@ -145,7 +128,7 @@ test "a bad file is refused just as results refuses it" with scenarios {
     "id,outcome\nbo-1,returned\n cy-1,returned\n",
     "id,outcome\nbo-1,returned\ncy-1\n",
   )
-  with_book(() => {
+  with_files(wrong_book, () => {
     write_file("fix.csv", contents)
     refused = run_command(correct)
     expect refused.exit_code == 1 and refused == run_command("results book fix.csv")
@@ -154,22 +137,22 @@ test "a bad file is refused just as results refuses it" with scenarios {
 }
 
 test "an unknown outcome exits with 1, and a file that can't be read with 2" with scenarios {
-  with_book(() => {
+  with_files(wrong_book, () => {
     write_file("fix.csv", "{fix}di-0,held\n")
-    expect_stopped(
+    expect_failure(
       correct,
       1,
       "fix.csv: outcome: must be one of the allowed values (pending, settled, returned, rejected), "
         + "on line 8",
     )
-    expect_stopped("correct book typo.csv", 2, "typo.csv: no such file or folder")
+    expect_failure("correct book typo.csv", 2, "typo.csv: no such file or folder")
     write_file("fix.csv", [0xff])
-    expect_stopped(correct, 2, "fix.csv: it isn't UTF-8 text")
+    expect_failure(correct, 2, "fix.csv: it isn't UTF-8 text")
   })
 }
 
 test "held.csv and runs/ are neither checked nor changed" with scenarios {
-  with_book(() => {
+  with_files(wrong_book, () => {
     write_file("book/held.csv", "not a table\n")
     write_file("book/runs/0001/damaged.json", "")
     var expected = all_files()
@@ -182,11 +165,8 @@ test "held.csv and runs/ are neither checked nor changed" with scenarios {
 test "whatever fails, all of the corrections are saved or none, and nothing goes missing"
     with scenarios {
   set_time_limit(120s)
-  with_book(() => {
-    write_file(
-      "ed.csv",
-      "id,mandate,creditor,date,scheme,amount_cents\ned-1,ed,gym,2027-01-12,core,5\n",
-    )
+  with_files(wrong_book, () => {
+    write_file("ed.csv", "{due_header}ed-1,ed,gym,2027-01-12,core,5\n")
     expect run_command("build book ed.csv").exit_code == 0
     write_file("fix.csv", "{fix}ed-1,settled\n")
 
@@ -201,7 +181,7 @@ test "a correction and another command at once act as if one ran after the other
   set_time_limit(120s)
   other = each("build book due.csv", "results book other.csv", "correct book other.csv")
   (first, second) = each((correct, other), (other, correct))
-  with_book(() => {
+  with_files(wrong_book, () => {
     write_file("other.csv", "id,outcome\nbo-1,returned\n")
     check_concurrent(first, second)
   })
