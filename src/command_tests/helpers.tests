@@ -2,8 +2,9 @@
 import file_details
 import sim
 import system
-import server/scenarios { CommandResult, main_host, read_file, run_command }
+import server/scenarios { CommandResult, main_host, read_file, run_command, write_file }
 import ../main
+import ../samples { due_header }
 
 // Each has a path and its contents.
 pub type Files = List<(Str, [u8])>
@@ -17,6 +18,11 @@ pub fn all_files() -> Map<Text, List<u8>> { main_host().edit_disk(disk => disk.f
 
 // Reads a file that has to be there.
 pub fn contents_of(path: Str) -> Text { read_file(path) else panic("{path} is missing") }
+
+pub fn times_filed(id: Str) -> Int {
+  all_files()
+    .count((path, contents) => path.starts_with("book/runs/") and contents.contains("\"{id}\""))
+}
 
 pub fn make_link(target: Str, at: Str) {
   main_host().run_function(() => {
@@ -80,4 +86,18 @@ pub fn run_interrupted<T: Owned>(
 
 pub fn run_killed(command: Str, operation: Int) -> CommandResult {
   run_interrupted(command, operation, caller => sim.kill(caller)).0
+}
+
+pub table Command | arguments: Str {
+  build           | "build book none.csv"
+  results         | "results book no-results.csv"
+  correct         | "correct book no-results.csv"
+  status          | "status book"
+  missing         | "missing book"
+}
+
+pub fn Command.run(self) -> CommandResult {
+  write_file("none.csv", due_header)
+  write_file("no-results.csv", "id,outcome\n")
+  run_command(@arguments)
 }

@@ -1,0 +1,267 @@
+// Edits by hand to history.csv and held.csv, while a command runs or after a build was stopped.
+import fnv
+import server/scenarios {
+  CommandResult, read_file, remove_file, run_command, set_disk_fault, start_command, write_file,
+}
+import ../samples { due_header }
+import ./books {
+  ann_due, ann_row, bo_due, commit_ann, fail_a_build, new_book, schemes, usual_book, usual_history,
+}
+import ./helpers {
+  Command, all_files, contents_of, finished_first_run, most_file_operations, run_interrupted,
+  run_killed, times_filed, warned, warning, with_files,
+}
+
+const daily_build = "build book due.csv --today 2027-01-07"
+
+// Holds the rows in a book that has a calendar, with nothing else due.
+fn hold(rows: Str) {
+  write_file("book/held.csv", due_header + rows)
+  write_file("book/schemes.csv", schemes)
+  write_file("due.csv", due_header)
+}
+
+table HandEdit  | file_name: Str {
+  add_past      | "history.csv"
+  add_held      | "held.csv"
+  drop_all_held | "held.csv"
+}
+
+fn HandEdit.make(self) {
+  path = "book/{@file_name}"
+  had = contents_of(path)
+  write_file(path, match self {
+    :add_past => "{had}di-1,di,gym,2026-01-05,core,5,first,settled\n"
+    :add_held => "{had}di-1,di,gym,2027-01-05,core,5\n"
+    :drop_all_held => due_header
+  })
+}
+
+// Each of these should keep ann-1 out of the files.
+table Stopper   | file_name: Str {
+  delete_row    | "held.csv"
+  delete_table  | "held.csv"
+  enter_as_sent | "history.csv"
+}
+
+// Returns false if the build has already moved ann-1 from that table or into it.
+fn Stopper.make(self) -> Bool {
+  path = "book/{@file_name}"
+  had = contents_of(path)
+  if had.contains("ann-1") == (self is :enter_as_sent) { return false }
+  match self {
+    :delete_row => write_file(path, had.replace(ann_due, ""))
+    :delete_table => remove_file(path)
+    :enter_as_sent => write_file(path, had + ann_row)
+  }
+
+  true
+}
+
+// Edits the table at `path` once the command has read the book, and is waiting for its input.
+fn expect_edit_is_kept(command: Str, input: Str, path: Str, make_edit: fn()) {
+  set_disk_fault(:stalled(input))
+  process = start_command(command)
+  expect process.wait_for_exit(1s) is none
+  make_edit()
+  edited = read_file(path)
+  set_disk_fault(:ok)
+  expect process.wait_for_exit(10s) == 2
+  expect read_file(path) == edited
+}
+
+test "an edit by hand isn't undone by a command that read the book before it" with scenarios {
+  (command, input) = each(
+    ("build book due.csv", "due.csv"),
+    ("results book results.csv", "results.csv"),
+    ("correct book results.csv", "results.csv"),
+  )
+  with_files(
+    usual_book,
+    () => expect_edit_is_kept(command, input, "book/history.csv", () => HandEdit.add_past.make()),
+  )
+}
+
+const large_table_rows = 50_000
+
+test "nor is an edit anywhere in a large table, even one that keeps its size" with scenarios {
+  set_time_limit(120s)
+  (command, input, path) = each(
+    ("build book due.csv", "due.csv", "book/history.csv"),
+    ("build book due.csv", "due.csv", "book/held.csv"),
+    ("results book results.csv", "results.csv", "book/history.csv"),
+  )
+  row = each(0, large_table_rows / 2, large_table_rows - 1)
+  (start, ending, edited_ending) = if path == "book/held.csv" {
+    (due_header, "5", "7")
+  } else {
+    (usual_history, "5,first,pending", "5,first,settled")
+  }
+
+  rows = List.filled_by(large_table_rows, at => "old-{at},m-{at},gym,2026-01-05,core,")
+  was = start + rows.map(each => "{each}{ending}\n").join("")
+  edited = was.replace(rows[row] + ending, rows[row] + edited_ending)
+  expect edited != was and edited.size == was.size
+  with_files(usual_book, () => {
+    write_file(path, was)
+    expect_edit_is_kept(command, input, path, () => write_file(path, edited))
+  })
+}
+
+test "a held collection that's deleted during a build isn't charged" with scenarios {
+  other = each("", bo_due)
+  with_files(new_book, () => {
+    hold(ann_due + other)
+    set_disk_fault(:stalled("due.csv"))
+    process = start_command(daily_build)
+    expect process.wait_for_exit(1s) is none
+    write_file("book/held.csv", due_header + other)
+    edited = all_files()
+    set_disk_fault(:ok)
+    expect process.wait_for_exit(10s) == 2
+    expect process.stderr().starts_with("sequencer: book/held.csv: ")
+    expect all_files() == edited
+
+    expect run_command(daily_build).exit_code == 0
+    expect times_filed("ann-1") == 0 and times_filed("bo-1") == Int(other == bo_due)
+  })
+}
+
+// The fake disk keeps a file that was deleted while it was open, by a name that starts with a NUL.
+fn without_deleted(take files: Map<Text, List<u8>>) -> Map<Text, List<u8>> {
+  files.retain((path, _) => not path.starts_with("\0"))
+  files
+}
+
+test "whenever a table is edited during a build, the edit counts or there's a warning"
+    with scenarios {
+  set_time_limit(300s)
+  (stopper, other, command) = each(
+    (Stopper.delete_row, "", daily_build),
+    (Stopper.delete_row, bo_due, daily_build),
+    (Stopper.delete_row, "", "build book book/held.csv"),
+    (Stopper.delete_table, "", daily_build),
+    (Stopper.enter_as_sent, bo_due, daily_build),
+  )
+  operation = each(1..=most_file_operations)
+  with_files(new_book, () => {
+    hold(ann_due + other)
+    (ran, paused) = run_interrupted(command, operation, _ => (stopper.make(), all_files()))
+    some((true, files)) = paused else return
+    var edited = copy files
+    has_drafted =
+      edited.any((path, contents) => path.ends_with(".json") and not contents.is_empty())
+    is_committed = edited.any((path, _) => path.starts_with("book/.committed/"))
+
+    // Nothing can be done about an edit in the very moment that its table is replaced.
+    is_next = stopper is :enter_as_sent or not edited.has("book/.committed/history.csv")
+    if is_committed and is_next and ran.exit_code == 0 { return }
+    if ran.stderr.contains(warning) {
+      expect has_drafted and ran.exit_code == 2
+      return
+    }
+
+    // The build read the edit, or else it saved nothing.
+    if ran.exit_code != 0 {
+      edited.retain((path, _) => not path.starts_with("book/.draft/"))
+      expect ran.exit_code == 2 and without_deleted(all_files()) == without_deleted(edited)
+    }
+
+    expect run_command(daily_build).exit_code == 0
+    expect times_filed("ann-1") == 0 and times_filed("bo-1") == Int(other == bo_due)
+  })
+}
+
+test "one that's deleted once a build has been committed is charged, but with a warning"
+    with scenarios {
+  with_files(new_book, () => {
+    hold("")
+    commit_ann()
+    write_file("book/.committed/held.csv.replaces", fnv.hash_64(due_header + ann_due).hex(16))
+    expect run_command(daily_build) == CommandResult {
+      stdout: "no new files, and the latest are in book/runs/0001\n",
+      stderr: finished_first_run,
+    }
+  })
+}
+
+test "a held.csv that's made after a build was stopped keeps it from being finished"
+    with scenarios {
+  with_files(new_book, () => {
+    commit_ann()
+    write_file("book/held.csv", due_header + bo_due)
+    expect run_command("status book") == CommandResult {
+      exit_code: 2,
+      stderr: "{warning}sequencer: book/held.csv was edited before a build could replace it. "
+        + "Move book/.committed/held.csv over it, and make the edit again\n",
+    }
+
+    expect read_file("book/held.csv") == due_header + bo_due and times_filed("ann-1") == 0
+  })
+}
+
+test "a held collection that's dropped after a failed build isn't charged" with scenarios {
+  with_files(usual_book, () => {
+    fail_a_build()
+    write_file("book/held.csv", due_header)
+    expect run_command("results book results.csv").exit_code == 0
+    expect run_command("build book book/held.csv").stdout
+      == "no new files, and the latest are in book/runs/0001\n"
+  })
+}
+
+test "wherever a build is killed, no command undoes what's then edited by hand" with scenarios {
+  set_time_limit(120s)
+  (operation, hand_edit) = (each(1..=most_file_operations), each(HandEdit.all))
+  (path, unfinished) = ("book/{hand_edit.file_name}", "book/.committed/{hand_edit.file_name}")
+  with_files(usual_book, () => {
+    write_file("book/held.csv", due_header)
+    _ = run_killed("build book due.csv", operation)
+    unedited = read_file(path)
+    hand_edit.make()
+    edited = read_file(path)
+    if edited == unedited { return }
+
+    next = run_command("status book")
+    expect read_file(path) == edited
+    if next.exit_code == 0 { return }
+
+    // It may stop if the edit was to the old file, but then its advice has to work.
+    expect next == warned(
+      "{path} was edited before a build could replace it. "
+        + "Move {unfinished} over it, and make the edit again"
+    )
+    write_file(path, read_file(unfinished) else panic("the advice names a file that's missing"))
+    remove_file(unfinished)
+    expect run_command("build book due.csv").stdout
+      .starts_with("no new files, and the latest are in book/runs/0001\n")
+    expect (read_file("book/history.csv") else "").contains("cy-1")
+    expect (read_file("book/held.csv") else "").contains("cy-2")
+  })
+}
+
+test "wherever a build is killed, what's then deleted isn't charged without a warning"
+    with scenarios {
+  set_time_limit(300s)
+  (other, command) = each(("", Command.status), ("", Command.build), (bo_due, Command.results))
+  operation = each(1..=most_file_operations)
+  with_files(new_book, () => {
+    hold(ann_due + other)
+    _ = run_killed(daily_build, operation)
+    if not Stopper.delete_row.make() { return }
+    if command.run().stderr.contains(warning) { return }
+    expect run_command(daily_build).exit_code == 0 and times_filed("ann-1") == 0
+  })
+}
+
+test "nor is it if the command that finishes the build is killed too" with scenarios {
+  set_time_limit(120s)
+  operation = each(1..=most_file_operations)
+  with_files(new_book, () => {
+    hold("")
+    commit_ann()
+    write_file("book/.committed/held.csv.replaces", fnv.hash_64(due_header + ann_due).hex(16))
+    killed = run_killed("status book", operation)
+    expect killed.stderr.contains(warning) or times_filed("ann-1") == 0
+  })
+}
