@@ -58,11 +58,15 @@ pub const bo_file = `{"creditor":"pool","date":"2027-01-18","scheme":"core","cou
   + `"control_total_cents":700,`
   + `"entries":[{"id":"bo-1","mandate":"bo","sequence":"first","amount_cents":700}]}`
 
+// The FNV-1a hash of a history.csv that has only its header. It's written out, since a stopped
+// build may have a fingerprint that an earlier release took.
+pub const empty_history_fingerprint = "38657bcd6105d722"
+
 // Leaves a new book as a build of ann-1 does if it's killed just after its commit.
 pub fn commit_ann() {
   write_file("book/.committed/held.csv", due_header)
   write_file("book/.committed/held.csv.replaces", "missing")
   write_file("book/.committed/history.csv", history_header + ann_row)
-  write_file("book/.committed/history.csv.replaces", "38657bcd6105d722")
+  write_file("book/.committed/history.csv.replaces", empty_history_fingerprint)
   write_file("book/.committed/files/{ann_name}", ann_file)
 }

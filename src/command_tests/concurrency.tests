@@ -2,19 +2,10 @@
 import server/scenarios { check_concurrent, write_file }
 import ../samples { due_header }
 import ./books { usual_book }
-import ./helpers { with_files }
+import ./helpers { Command, with_files }
 
-table Concurrent | arguments: Str {
-  build          | "build book due.csv"
-  results        | "results book results.csv"
-  status         | "status book"
-  missing        | "missing book"
-}
-
-test "two commands at once act as if one ran after the other" (
-  first: Concurrent,
-  second: Concurrent,
-) with scenarios {
+test "two commands at once act as if one ran after the other" (first: Command, second: Command)
+    with scenarios {
   set_time_limit(120s)
   with_files(usual_book, () => check_concurrent(first.arguments, second.arguments))
 }

@@ -21,41 +21,40 @@ fn hold(rows: Str) {
   write_file("due.csv", due_header)
 }
 
-table HandEdit  | file_name: Str {
-  add_past      | "history.csv"
-  add_held      | "held.csv"
-  drop_all_held | "held.csv"
+table HandEdit      | file_name: Str {
+  add_past          | "history.csv"
+  enter_ann_as_sent | "history.csv"
+  add_held          | "held.csv"
+  drop_ann          | "held.csv"
+  drop_all_held     | "held.csv"
+  delete_table      | "held.csv"
 }
 
-fn HandEdit.make(self) {
+// Returns false, and edits nothing, if the table already is as the edit is meant to leave it. The
+// table is deleted only to drop ann-1.
+fn HandEdit.make(self) -> Bool {
   path = "book/{@file_name}"
   had = contents_of(path)
-  write_file(path, match self {
-    :add_past => "{had}di-1,di,gym,2026-01-05,core,5,first,settled\n"
-    :add_held => "{had}di-1,di,gym,2027-01-05,core,5\n"
-    :drop_all_held => due_header
-  })
-}
-
-// Each of these should keep ann-1 out of the files.
-table Stopper   | file_name: Str {
-  delete_row    | "held.csv"
-  delete_table  | "held.csv"
-  enter_as_sent | "history.csv"
-}
-
-// Returns false if the build has already moved ann-1 from that table or into it.
-fn Stopper.make(self) -> Bool {
-  path = "book/{@file_name}"
-  had = contents_of(path)
-  if had.contains("ann-1") == (self is :enter_as_sent) { return false }
+  has_ann = had.contains("ann-1")
   match self {
-    :delete_row => write_file(path, had.replace(ann_due, ""))
-    :delete_table => remove_file(path)
-    :enter_as_sent => write_file(path, had + ann_row)
+    :add_past => write_file(path, "{had}di-1,di,gym,2026-01-05,core,5,first,settled\n")
+    :enter_ann_as_sent if not has_ann => write_file(path, had + ann_row)
+    :add_held => write_file(path, "{had}di-1,di,gym,2027-01-05,core,5\n")
+    :drop_ann if has_ann => write_file(path, had.replace(ann_due, ""))
+    :drop_all_held if had != due_header => write_file(path, due_header)
+    :delete_table if has_ann => remove_file(path)
+    else => return false
   }
 
   true
+}
+
+// Leaves a new book as a daily build of the held ann-1 does if it's killed just after its commit,
+// and the operator then deletes that row.
+fn drop_ann_after_commit() {
+  hold("")
+  commit_ann()
+  write_file("book/.committed/held.csv.replaces", fnv.hash_64(due_header + ann_due).hex(16))
 }
 
 // Edits the table at `path` once the command has read the book, and is waiting for its input.
@@ -78,7 +77,12 @@ test "an edit by hand isn't undone by a command that read the book before it" wi
   )
   with_files(
     usual_book,
-    () => expect_edit_is_kept(command, input, "book/history.csv", () => HandEdit.add_past.make()),
+    () => expect_edit_is_kept(
+      command,
+      input,
+      "book/history.csv",
+      () => expect HandEdit.add_past.make(),
+    ),
   )
 }
 
@@ -136,17 +140,19 @@ fn without_deleted(take files: Map<Text, List<u8>>) -> Map<Text, List<u8>> {
 test "whenever a table is edited during a build, the edit counts or there's a warning"
     with scenarios {
   set_time_limit(300s)
-  (stopper, other, command) = each(
-    (Stopper.delete_row, "", daily_build),
-    (Stopper.delete_row, bo_due, daily_build),
-    (Stopper.delete_row, "", "build book book/held.csv"),
-    (Stopper.delete_table, "", daily_build),
-    (Stopper.enter_as_sent, bo_due, daily_build),
+
+  // Each of these edits should keep ann-1 out of the files.
+  (hand_edit, other, command) = each(
+    (HandEdit.drop_ann, "", daily_build),
+    (HandEdit.drop_ann, bo_due, daily_build),
+    (HandEdit.drop_ann, "", "build book book/held.csv"),
+    (HandEdit.delete_table, "", daily_build),
+    (HandEdit.enter_ann_as_sent, bo_due, daily_build),
   )
   operation = each(1..=most_file_operations)
   with_files(new_book, () => {
     hold(ann_due + other)
-    (ran, paused) = run_interrupted(command, operation, _ => (stopper.make(), all_files()))
+    (ran, paused) = run_interrupted(command, operation, _ => (hand_edit.make(), all_files()))
     some((true, files)) = paused else return
     var edited = copy files
     has_drafted =
@@ -154,7 +160,7 @@ test "whenever a table is edited during a build, the edit counts or there's a wa
     is_committed = edited.any((path, _) => path.starts_with("book/.committed/"))
 
     // Nothing can be done about an edit in the very moment that its table is replaced.
-    is_next = stopper is :enter_as_sent or not edited.has("book/.committed/history.csv")
+    is_next = hand_edit is :enter_ann_as_sent or not edited.has("book/.committed/history.csv")
     if is_committed and is_next and ran.exit_code == 0 { return }
     if ran.stderr.contains(warning) {
       expect has_drafted and ran.exit_code == 2
@@ -175,9 +181,7 @@ test "whenever a table is edited during a build, the edit counts or there's a wa
 test "one that's deleted once a build has been committed is charged, but with a warning"
     with scenarios {
   with_files(new_book, () => {
-    hold("")
-    commit_ann()
-    write_file("book/.committed/held.csv.replaces", fnv.hash_64(due_header + ann_due).hex(16))
+    drop_ann_after_commit()
     expect run_command(daily_build) == CommandResult {
       stdout: "no new files, and the latest are in book/runs/0001\n",
       stderr: finished_first_run,
@@ -185,17 +189,19 @@ test "one that's deleted once a build has been committed is charged, but with a 
   })
 }
 
+fn edit_in_the_way(name: Str) -> CommandResult {
+  warned(
+    "book/{name} was edited before a build could replace it. "
+      + "Move book/.committed/{name} over it, and make the edit again"
+  )
+}
+
 test "a held.csv that's made after a build was stopped keeps it from being finished"
     with scenarios {
   with_files(new_book, () => {
     commit_ann()
     write_file("book/held.csv", due_header + bo_due)
-    expect run_command("status book") == CommandResult {
-      exit_code: 2,
-      stderr: "{warning}sequencer: book/held.csv was edited before a build could replace it. "
-        + "Move book/.committed/held.csv over it, and make the edit again\n",
-    }
-
+    expect run_command("status book") == edit_in_the_way("held.csv")
     expect read_file("book/held.csv") == due_header + bo_due and times_filed("ann-1") == 0
   })
 }
@@ -212,26 +218,22 @@ test "a held collection that's dropped after a failed build isn't charged" with 
 
 test "wherever a build is killed, no command undoes what's then edited by hand" with scenarios {
   set_time_limit(120s)
-  (operation, hand_edit) = (each(1..=most_file_operations), each(HandEdit.all))
+  operation = each(1..=most_file_operations)
+  hand_edit = each(HandEdit.add_past, HandEdit.add_held, HandEdit.drop_all_held)
   (path, unfinished) = ("book/{hand_edit.file_name}", "book/.committed/{hand_edit.file_name}")
   with_files(usual_book, () => {
     write_file("book/held.csv", due_header)
     _ = run_killed("build book due.csv", operation)
-    unedited = read_file(path)
-    hand_edit.make()
+    if not hand_edit.make() { return }
     edited = read_file(path)
-    if edited == unedited { return }
 
     next = run_command("status book")
     expect read_file(path) == edited
     if next.exit_code == 0 { return }
 
     // It may stop if the edit was to the old file, but then its advice has to work.
-    expect next == warned(
-      "{path} was edited before a build could replace it. "
-        + "Move {unfinished} over it, and make the edit again"
-    )
-    write_file(path, read_file(unfinished) else panic("the advice names a file that's missing"))
+    expect next == edit_in_the_way(hand_edit.file_name)
+    write_file(path, contents_of(unfinished))
     remove_file(unfinished)
     expect run_command("build book due.csv").stdout
       .starts_with("no new files, and the latest are in book/runs/0001\n")
@@ -248,8 +250,8 @@ test "wherever a build is killed, what's then deleted isn't charged without a wa
   with_files(new_book, () => {
     hold(ann_due + other)
     _ = run_killed(daily_build, operation)
-    if not Stopper.delete_row.make() { return }
-    if command.run().stderr.contains(warning) { return }
+    if not HandEdit.drop_ann.make() { return }
+    if command.run_with_no_rows().stderr.contains(warning) { return }
     expect run_command(daily_build).exit_code == 0 and times_filed("ann-1") == 0
   })
 }
@@ -258,9 +260,7 @@ test "nor is it if the command that finishes the build is killed too" with scena
   set_time_limit(120s)
   operation = each(1..=most_file_operations)
   with_files(new_book, () => {
-    hold("")
-    commit_ann()
-    write_file("book/.committed/held.csv.replaces", fnv.hash_64(due_header + ann_due).hex(16))
+    drop_ann_after_commit()
     killed = run_killed("status book", operation)
     expect killed.stderr.contains(warning) or times_filed("ann-1") == 0
   })

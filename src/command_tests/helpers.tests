@@ -88,16 +88,18 @@ pub fn run_killed(command: Str, operation: Int) -> CommandResult {
   run_interrupted(command, operation, caller => sim.kill(caller)).0
 }
 
+// Each command that opens a book.
 pub table Command | arguments: Str {
-  build           | "build book none.csv"
-  results         | "results book no-results.csv"
-  correct         | "correct book no-results.csv"
+  build           | "build book due.csv"
+  results         | "results book results.csv"
+  correct         | "correct book results.csv"
   status          | "status book"
   missing         | "missing book"
 }
 
-pub fn Command.run(self) -> CommandResult {
-  write_file("none.csv", due_header)
-  write_file("no-results.csv", "id,outcome\n")
+// Gives the command no work of its own, so that it only clears up after a stopped build.
+pub fn Command.run_with_no_rows(self) -> CommandResult {
+  write_file("due.csv", due_header)
+  write_file("results.csv", "id,outcome\n")
   run_command(@arguments)
 }

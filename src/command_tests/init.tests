@@ -1,7 +1,9 @@
 // Starting a book, and telling one from any other folder.
 import server/scenarios { read_file, remove_file, run_command, write_file }
 import ./books { usual_book, usual_history }
-import ./helpers { all_files, failed, most_file_operations, printed, run_killed, with_files }
+import ./helpers {
+  Command, all_files, failed, most_file_operations, printed, run_killed, with_files,
+}
 
 test "init starts an empty book, and never replaces a history" with scenarios {
   with_files(usual_book, () => {
@@ -33,13 +35,7 @@ test "a folder without a history isn't taken for an empty book" with scenarios {
 }
 
 test "nothing is removed from a folder that isn't a book, or added to it" with scenarios {
-  command = each(
-    "status other",
-    "missing other",
-    "build other due.csv",
-    "results other results.csv",
-    "correct other results.csv",
-  )
+  command = each(Command.all).arguments.replace("book", "other")
   with_files(usual_book, () => {
     write_file("other/.draft/novel.txt", "chapter 1")
     write_file("other/.committed/history.csv", usual_history)

@@ -5,14 +5,12 @@ import server/scenarios {
 }
 import ../samples { due_header, history_header }
 import ./books {
-  ann_due, ann_file, ann_name, ann_row, bo_due, bo_file, bo_name, bo_row, commit_ann, fail_a_build,
-  new_book, usual_book, usual_history,
+  ann_due, ann_file, ann_name, ann_row, bo_due, bo_file, bo_name, bo_row, commit_ann,
+  empty_history_fingerprint, fail_a_build, new_book, usual_book, usual_history,
 }
 import ./helpers {
   Command, all_files, contents_of, finished_first_run, forgotten, printed, times_filed, with_files,
 }
-
-const build = "build book due.csv"
 
 test "the next day's build tells of the failed one that it finishes" with scenarios {
   with_files(usual_book, () => {
@@ -60,7 +58,7 @@ test "a stopped build whose files are already a run is finished without another"
     commit_ann()
     write_file("book/runs/0001/{ann_name}", ann_file)
     write_file("due.csv", due_header + ann_due)
-    again = run_command(build)
+    again = run_command("build book due.csv")
     expect again.exit_code == 0
     expect again.stdout == """
       no new files, and the latest are in book/runs/0001
@@ -72,7 +70,7 @@ test "a stopped build whose files are already a run is finished without another"
     )
 
     write_file("due.csv", "{due_header}{ann_due}ann-2,ann,gym,2027-02-15,core,2500\n{bo_due}")
-    expect run_command(build) == printed("""
+    expect run_command("build book due.csv") == printed("""
       book/runs/0002/2027-01-18_core_pool.json: 1 first, 0 recurring, 700 cents
       skipped: 1 already sent or listed twice
       held: 1 in book/held.csv
@@ -87,7 +85,7 @@ test "one that has only some of its files in runs/ stops a command, which names 
     write_file("book/held.csv", due_header)
     write_file("book/history.csv", history_header + ann_row + bo_row)
     write_file("book/.committed/held.csv.replaces", "missing")
-    write_file("book/.committed/history.csv.replaces", "38657bcd6105d722")
+    write_file("book/.committed/history.csv.replaces", empty_history_fingerprint)
     write_file("book/.committed/files/{ann_name}", ann_file)
     write_file("book/.committed/files/{bo_name}", bo_file)
     write_file("book/runs/0001/{ann_name}", ann_file)
@@ -156,7 +154,7 @@ fn expect_nothing_filed_again(runs: [List<Stray>], command: Command, has_placed_
   }
 
   counts = (times_filed("ann-1"), times_filed("bo-1"))
-  ran = command.run()
+  ran = command.run_with_no_rows()
   if in_the_way.is_empty() {
     expect ran.stderr.contains("finished an earlier build")
     expect not all_files().any((path, _) => path.starts_with("book/."))
@@ -211,7 +209,8 @@ test "no folder is added for files that were moved into runs/ by hand" with scen
     write_file("book/runs/0001/{ann_name}", ann_file)
     remove_file("book/.committed/files/{ann_name}")
     main_host().edit_disk((edit disk) => disk.folders["book/.committed/files"] = true)
-    expect Command.build.run().stdout == "no new files, and the latest are in book/runs/0001\n"
+    expect Command.build.run_with_no_rows().stdout
+      == "no new files, and the latest are in book/runs/0001\n"
   })
 }
 
@@ -220,7 +219,7 @@ test "a sent file that's damaged keeps a stopped build waiting, as it may have o
   with_files(new_book, () => {
     commit_ann()
     write_file("book/runs/0001/{ann_name}", ann_file.trim_suffix("}"))
-    ran = each(Command.all).run()
+    ran = each(Command.all).run_with_no_rows()
     expect ran.exit_code == 1
     expect ran.stderr.starts_with(
       "sequencer: book/runs/0001/{ann_name}: it isn't a valid bank file"
@@ -236,7 +235,7 @@ test "following the advice files each collection once, whether or not the file h
     commit_two(has_placed_tables)
     write_file("book/runs/0001/{ann_name}", ann_file)
     write_file("due.csv", due_header + ann_due + bo_due)
-    expect run_command(build).exit_code == 2
+    expect run_command("build book due.csv").exit_code == 2
     if has_gone {
       main_host()
         .run_function(() => io.rename("book/.committed", "book/aside") catch e { panic("{e}") })
@@ -253,7 +252,7 @@ test "following the advice files each collection once, whether or not the file h
       remove_file("book/runs/0001/{ann_name}")
     }
 
-    expect run_command(build).exit_code == 0
+    expect run_command("build book due.csv").exit_code == 0
     expect times_filed("ann-1") == 1 and times_filed("bo-1") == 1
     expect read_file("book/history.csv") == history_header + ann_row + bo_row
   })
