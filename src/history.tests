@@ -106,7 +106,7 @@ test "an answer can't be withdrawn from a first while another is pending" {
   }
 }
 
-test "nor from two firsts at once" {
+test "answers can't be withdrawn from two firsts of a mandate at once" {
   var history = history_of([(:first, :returned), (:first, :settled)])
   expect history.correct(corrections_of([(0, :pending), (1, :pending)])) fails BadCorrection {
     fault: :second_first,
@@ -114,7 +114,7 @@ test "nor from two firsts at once" {
   }
 }
 
-test "but it can if the other is answered, earlier or later in the list" {
+test "an answer can be withdrawn if the pending first is answered, earlier or later in the list" {
   var history = history_of([(:first, :returned), (:first, :pending)])
   rows = corrections_of([(0, :pending), (1, :rejected)])
   expect history.correct(each(rows, rows.reversed())) == 2

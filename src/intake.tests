@@ -53,7 +53,7 @@ test "a row is a repeat if only its date is earlier than what was sent" {
   expect intake.due.is_empty() and intake.repeats == 1
 }
 
-test "it's refused with a later date, or with another difference" {
+test "a row whose id was sent is refused with a later date, or with another difference" {
   row = each(
     sample("sent", "m", day: 12),
     sample("sent", "other", day: 10),

@@ -95,7 +95,7 @@ test "a scheme's numbers are found by name" {
     == Scheme { scheme: "core", first_lead: 5, recurring_lead: 0, max_ahead: 14, max_late: 365 }
 }
 
-test "each of them is a whole number from 0 to 365" {
+test "each of a scheme's numbers is whole, from 0 to 365" {
   var cells: List<Text> = ["core", "5", "2", "14", "10"]
   column = each(1..=4)
   cells[column] = each("-1", "366", "5.5", "", "five")

@@ -1,4 +1,4 @@
-// These tests run `correct` on a simulated machine.
+// Correcting results that were entered wrongly.
 import server/scenarios {
   check_all_or_nothing, check_concurrent, read_file, run_command, write_file,
 }
@@ -97,7 +97,7 @@ test "results go by the corrected statuses" with scenarios {
   })
 }
 
-test "a file with only its header gives two zeros" with scenarios {
+test "a file of corrections with only its header gives two zeros" with scenarios {
   with_files(wrong_book, () => {
     write_file("fix.csv", each("id,outcome\n", "outcome,id"))
     expect run_command(correct) == printed("corrected: 0 changed, 0 already right\n")
@@ -120,7 +120,7 @@ test "an answer can't be withdrawn once the next first has gone, unless that's a
   })
 }
 
-test "a bad file is refused just as results refuses it" with scenarios {
+test "correct refuses a bad file just as results does" with scenarios {
   contents = each(
     "",
     "id,status\nbo-1,returned\n",
@@ -136,7 +136,8 @@ test "a bad file is refused just as results refuses it" with scenarios {
   })
 }
 
-test "an unknown outcome exits with 1, and a file that can't be read with 2" with scenarios {
+test "correct exits with 1 for an unknown outcome, and with 2 for a file that can't be read"
+    with scenarios {
   with_files(wrong_book, () => {
     write_file("fix.csv", "{fix}di-0,held\n")
     expect_failure(
@@ -151,7 +152,7 @@ test "an unknown outcome exits with 1, and a file that can't be read with 2" wit
   })
 }
 
-test "held.csv and runs/ are neither checked nor changed" with scenarios {
+test "correct neither checks nor changes held.csv and runs/" with scenarios {
   with_files(wrong_book, () => {
     write_file("book/held.csv", "not a table\n")
     write_file("book/runs/0001/damaged.json", "")

@@ -1,4 +1,4 @@
-// These tests give the commands input that's cut short, on a simulated machine.
+// Input that's cut short, which may still look valid.
 import server/scenarios { CommandResult, read_file, run_command, write_file }
 import ../samples { due_columns, due_header, history_header }
 import ./books { schemes }
@@ -30,7 +30,7 @@ test "a due file that's cut off inside its last amount is refused, and the whole
   })
 }
 
-test "so is a held.csv, whether or not the build takes it up" with scenarios {
+test "a held.csv that's cut short is refused, whether or not the build takes it up" with scenarios {
   command = each("build book --today 2027-01-07", "build book book/held.csv", "build book none.csv")
   with_files(calendar_book, () => {
     write_file("none.csv", due_columns)
@@ -91,7 +91,7 @@ test "wherever a file of collections is cut, only its whole rows are filed, or i
   )
 }
 
-test "a file in another encoding is still refused for that" with scenarios {
+test "a due file in another encoding is refused for that, and not as cut short" with scenarios {
   with_files(calendar_book, () => {
     write_file("due.csv", [0xff, 0xfe, 'i', 0, '\n', 0, 'a', 0, '\n', 0])
     expect run_command("build book due.csv") == failed(2, "due.csv: it isn't UTF-8 text")

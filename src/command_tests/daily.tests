@@ -1,4 +1,4 @@
-// These tests run `build --today` on a simulated machine.
+// A build with `--today`, which goes by the bank's calendar.
 import server/scenarios {
   check_all_or_nothing, check_concurrent, main_host, read_file, remove_file, run_command,
   write_file,
@@ -182,7 +182,7 @@ test "what was sent needs no row for its scheme, whether it's listed or held" wi
   })
 }
 
-test "a bad table stops the build, even if nothing is due" with scenarios {
+test "a bad schemes.csv or closed.csv is refused, even if nothing is due" with scenarios {
   (name, contents, message) = each(
     ("schemes.csv", "{schemes}b2b,1,0,366,5\n", "max_ahead: must be 0 to 365, on line 3"),
     ("schemes.csv", "{schemes}core,1,0,14,5\n", "the scheme core has a row already, on line 3"),
@@ -237,7 +237,7 @@ test "collections that move into one file are refused if its total is too large"
   })
 }
 
-test "without --today, the tables aren't read, and no date moves" with scenarios {
+test "without --today, the calendar isn't read, and no date moves" with scenarios {
   with_files(daily_book, () => {
     for name in ["schemes.csv", "closed.csv"] { write_file("book/{name}", "not a table") }
     write_file("book/held.csv", "{due_header}cy-1,cy,gym,2027-01-11,core,900\n")
@@ -300,7 +300,8 @@ test "whatever fails, a daily build is saved whole or not at all" with scenarios
   })
 }
 
-test "wherever it's killed, running it again leaves the book as one build would" with scenarios {
+test "wherever a daily build is killed, running it again leaves the book as one build would"
+    with scenarios {
   set_time_limit(120s)
   operation = each(1..=most_file_operations)
   with_files(daily_book, () => {
@@ -326,7 +327,7 @@ fn files_in(folder: Str) -> Map<Text, List<u8>> {
   found
 }
 
-test "two builds at once act as if one ran after the other" with scenarios {
+test "a daily build and another at once act as if one ran after the other" with scenarios {
   set_time_limit(120s)
   with_files(daily_book, () => {
     hold_two()

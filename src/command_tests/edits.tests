@@ -88,7 +88,8 @@ test "an edit by hand isn't undone by a command that read the book before it" wi
 
 const large_table_rows = 50_000
 
-test "nor is an edit anywhere in a large table, even one that keeps its size" with scenarios {
+test "an edit anywhere in a large table isn't saved over, even one that keeps its size"
+    with scenarios {
   set_time_limit(120s)
   (command, input, path) = each(
     ("build book due.csv", "due.csv", "book/history.csv"),
@@ -178,7 +179,7 @@ test "whenever a table is edited during a build, the edit counts or there's a wa
   })
 }
 
-test "one that's deleted once a build has been committed is charged, but with a warning"
+test "a held collection that's deleted after a build's commit is charged, but with a warning"
     with scenarios {
   with_files(new_book, () => {
     drop_ann_after_commit()
@@ -231,7 +232,7 @@ test "wherever a build is killed, no command undoes what's then edited by hand" 
     expect read_file(path) == edited
     if next.exit_code == 0 { return }
 
-    // It may stop if the edit was to the old file, but then its advice has to work.
+    // It may fail if the edit was to the old file, but then its advice has to work.
     expect next == edit_in_the_way(hand_edit.file_name)
     write_file(path, contents_of(unfinished))
     remove_file(unfinished)
@@ -256,7 +257,8 @@ test "wherever a build is killed, what's then deleted isn't charged without a wa
   })
 }
 
-test "nor is it if the command that finishes the build is killed too" with scenarios {
+test "wherever the finishing of a build is killed, a deleted row isn't charged without a warning"
+    with scenarios {
   set_time_limit(120s)
   operation = each(1..=most_file_operations)
   with_files(new_book, () => {

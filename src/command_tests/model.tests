@@ -355,14 +355,14 @@ fn busy_round(edit rng: random.Rng) -> Round {
 }
 
 // Generated rounds are few and short, so they seldom keep a collection held for long.
-test "a busy fortnight agrees with the model too" with scenarios {
+test "a busy fortnight agrees with the model" with scenarios {
   set_time_limit(120s)
   var rng = random.new(each(0..10))
   play(List.filled_by(14, _ => busy_round(edit rng)), _ => {})
 }
 
 // Even busy rounds seldom have one file answer a first and withdraw the answer to another.
-test "so do many corrections to a mandate that has had three firsts" with scenarios {
+test "many corrections to a mandate that has had three firsts agree with the model" with scenarios {
   set_time_limit(120s)
   var rng = random.new(each(0..4))
   debit = Debit { customer: :ann, creditor: :gym, is_b2b: false, cents: 5 }
@@ -559,7 +559,7 @@ fn play_mornings(mornings: [Morning]) {
   })
 }
 
-test "builds by the calendar agree with a plain model of the ticket" (mornings: Mornings)
+test "builds by the calendar agree with a plain model of the daily routine" (mornings: Mornings)
     with scenarios {
   set_time_limit(120s)
   play_mornings(mornings)
@@ -574,7 +574,7 @@ fn any_terms(edit rng: random.Rng) -> Terms {
   }
 }
 
-test "so does a busy month of them" with scenarios {
+test "a busy month of builds by the calendar agrees with the model" with scenarios {
   set_time_limit(120s)
   var rng = random.new(each(0..20))
   play_mornings(List.filled_by(12, _ => Morning {
@@ -702,7 +702,8 @@ test "whatever the history forgets, nothing is sent again, and the repair restor
   play(rounds, model => play_loss(loss, model))
 }
 
-test "so it is in a busy book, with each kind of loss" with scenarios {
+test "after each kind of loss in a busy book, nothing is sent again, and the repair restores it"
+    with scenarios {
   set_time_limit(120s)
   var rng = random.new(each(0..4))
   back = u8(rng.below(256))

@@ -79,7 +79,7 @@ test "a stopped build whose files are already a run is finished without another"
   })
 }
 
-test "one that has only some of its files in runs/ stops a command, which names an id"
+test "a stopped build with only some of its files in runs/ isn't finished, and an id is named"
     with scenarios {
   with_files(new_book, () => {
     write_file("book/held.csv", due_header)
@@ -183,7 +183,7 @@ test "whatever is in runs/, no command files it again by finishing a stopped bui
 }
 
 // Generated folders seldom have just the build's files.
-test "nor does it when they're all there, with any other file beside them or in another run"
+test "a stopped build whose files are all in runs/ isn't filed again, whatever else is there"
     with scenarios {
   set_time_limit(120s)
   (other, command) = (each(Stray.all), each(Command.all))
@@ -228,7 +228,7 @@ test "a sent file that's damaged keeps a stopped build waiting, as it may have o
   })
 }
 
-test "following the advice files each collection once, whether or not the file has gone"
+test "the advice for a stopped build's id in runs/ files it once, whether or not that has gone"
     with scenarios {
   (has_gone, has_placed_tables) = (each(false, true), each(false, true))
   with_files(new_book, () => {

@@ -219,7 +219,7 @@ test "runs that can't be read aren't taken for none" with scenarios {
   })
 }
 
-test "nor is a runs/ that isn't a folder" with scenarios {
+test "a runs/ that isn't a folder isn't taken for an empty one" with scenarios {
   with_files(usual_book, () => {
     write_file("book/runs", "")
     before = all_files()
@@ -228,7 +228,7 @@ test "nor is a runs/ that isn't a folder" with scenarios {
   })
 }
 
-test "a link in runs/ is followed, or else stops the build" with scenarios {
+test "a link in runs/ is followed, or else the build fails" with scenarios {
   (link, folder, sent) =
     each(("0002", "book/runs", "0002/a.json"), ("0001/a.json", "book/runs/0001", "0001/a.json"))
   target = if link == "0002" { "moved" } else { "moved/a.json" }
@@ -242,7 +242,7 @@ test "a link in runs/ is followed, or else stops the build" with scenarios {
   })
 }
 
-test "a link that leaves its folder in runs/ stops the build" with scenarios {
+test "a build fails if a link in runs/ leaves its folder" with scenarios {
   with_sent_file(row_for_ann, () => {
     write_file("book/moved/a.json", sent_to_ann)
     make_link("../moved", "book/runs/0002")
@@ -265,7 +265,9 @@ test "whatever fails, the check never refuses a book that only the program has c
   })
 }
 
-test "nor does it, whatever the ids, dates and amounts" (collection: Collection) with scenarios {
+test "whatever its ids, date and amount, what was just filed isn't missing until its row is lost" (
+  collection: Collection,
+) with scenarios {
   with_files(usual_book, () => {
     write_file("book/history.csv", history_header)
     write_file("due.csv", tables.write_collections([collection]))
