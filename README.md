@@ -1,26 +1,36 @@
 # First or Recurrent Sequencer
 
-Builds direct debit files for the bank on parallel workers, and marks each collection as the first
-on its mandate or recurring. It keeps the mandate history, and takes in the bank's results between
-runs. [NOTES.md](NOTES.md) has the finer rules.
+This command is for a company that collects direct debits. You give it the collections that are due,
+and it builds the files for your bank, on parallel workers. It marks each collection as the *first*
+on its mandate or as *recurring*. That matters because the bank rejects a recurring collection on a
+mandate that has had no successful first, and a second first can draw a fee.
+
+It keeps a history of what was sent, and you give it the bank's results between builds. It decides
+by this table, so a first that's returned makes the next attempt first again:
 
 | The mandate has | Its next collection is |
 |-|-|
 | a collection that settled and wasn't returned | recurring |
-| none such, and a first that's pending | held |
+| none such, and a first that's pending | held until the bank answers |
 | neither | first |
 
-## Running it
-Build it with `stet build -o tmp/sequencer`, and put that on your PATH.
+It's proved that the history never has two pending firsts on a mandate, that a build neither loses a
+collection nor files one twice, and that each file's count and total are right. Reading the input
+and saving the results, even through a crash, are only tested. [What's proved](#whats-proved) has
+the details, and [NOTES.md](NOTES.md) has the finer rules.
+
+## Building the bank's files
+Build the program with `stet build -o tmp/sequencer`, and put it on your PATH. Each example on this
+page runs as shown in an empty folder, and its comments are what it prints.
 
 ```sh
+sequencer init book
 cat > due.csv <<END
 id,mandate,creditor,date,scheme,amount_cents
 ann-1,ann,gym,2027-01-11,core,2500
 bo-1,bo,gym,2027-01-11,core,2500
 bo-2,bo,pool,2027-01-18,core,700
 END
-sequencer init book
 sequencer build book due.csv
 # book/runs/0001/2027-01-11_core_gym.json: 2 first, 0 recurring, 5000 cents
 # held: 1 in book/held.csv
@@ -37,44 +47,46 @@ sequencer build book book/held.csv
 # book/runs/0002/2027-01-18_core_pool.json: 1 first, 0 recurring, 700 cents
 ```
 
-`build` takes several due files, and `--workers N`, which is one for each core by default. An
-outcome is `settled`, `returned` or `rejected`. Ids are compared exactly, so `M1` and `m1` are two
-mandates, and each gets its own first. The book is a folder:
+The first build holds `bo-2`, since Bo's first is pending. The bank then returns that first, so
+`bo-2` goes out as a first. The bank's outcomes are `settled`, `returned` and `rejected`.
 
-- **runs/0001/** and so on have the files for the bank, in JSON. Send each folder once, and leave it
-  there. A file has `creditor`, `date`, `scheme`, `count`, `control_total_cents` and `entries`, each
-  with its `id`, `mandate`, `sequence` and `amount_cents`. It's runs/, and not the reports, that
-  shows what there is to send, since a build can be killed just before its report.
+`build` takes one or more due files, and `--workers N`, which is one for each core by default. You
+can safely repeat it, since a row that was sent before or is listed twice is skipped and counted. An
+id that was sent can't be used with other details, so a new attempt after a return or a rejection
+needs a new id.
+
+`init` starts a *book*, which is the folder that holds all that the program keeps:
+
+- **runs/0001/** and so on have the files for the bank, in JSON. Each creditor gets one for each
+  date and scheme in a run. A file has `creditor`, `date`, `scheme`, `count`, `control_total_cents`
+  and `entries`, each with its `id`, `mandate`, `sequence` and `amount_cents`.
 - **held.csv** has the collections that wait for a pending first, or for a date that works. A build
   with `--today` takes them all up. Without it, they go out only when you give them to a later
   `build`, so first move on any date that has passed. Delete a row to drop it, but not while a
-  stopped build waits to be finished (see below).
+  [stopped build](#if-a-build-was-stopped) waits to be finished.
 - **history.csv** has a due file's columns, and `sequence` (`first` or `recurring`) and `status`
   (`pending` or an outcome). If you already collect on some mandates, add their past collections
   before the first build, or they'll be marked first.
 
-A file that you give to `build`, `results` or `correct` may be a pipe, such as /dev/stdin, even if
-it's fed by another command on the same book.
-
-A build refuses a due file or held.csv whose last row has no line break after it, since the file may
-be cut short. **A cut between rows isn't noticed.** A header with no rows, and the other tables,
-need no line break at the end.
+**Send every folder of runs/ that hasn't gone, and not only the new one.** Send it once, and leave
+it there. The program doesn't record what you've sent, and a build that's killed just before its
+report leaves a folder that no report may name.
 
 The exit code is 1 if an input was refused and nothing changed, 2 for a wrong command line or a file
-that can't be read or written, and 3 if the work was done but its report was lost. After a crash or
-a failed write, run the same command again. It finishes the work, and sends nothing twice. Do that
-before you edit the book, or it may stop and ask you to make the edit again. If you edit held.csv or
-history.csv between a build's reading and saving, it exits with 2 and saves nothing, and the next
-build goes by your edit.
-
-Each command reads the whole history into memory. Building a million collections takes about 5 s
-and 1.3 GB, and most of that time goes to the CSV files, which more workers don't speed up. Checking
-a million entries in runs/ adds about 1 s, or 3 s if they're spread over 200,000 files. With
-`--today`, a build takes about a fifth longer. A million corrections take about 4 s and 0.6 GB.
+that can't be read or written, and 3 if the work was done but its report was lost.
 
 ## The daily routine
-`build BOOK [DUE...] --today DATE` goes by the bank's calendar, which you keep in two more tables in
-the book. Only `--today` reads them, and nothing writes them.
+`build BOOK [DUE...] --today DATE` goes by the bank's calendar, and takes up all that's held. Each
+morning:
+1. Give any results from the bank to `results`.
+2. Run `build` with `--today "$(date +%F)"`, and any new due files.
+3. Send every folder of runs/ that hasn't gone.
+4. For each `overdue` line, list that collection with a date that works, or delete it from held.csv.
+
+You keep the calendar in two more tables in the book. Only `--today` reads them, and nothing writes
+them. In schemes.csv, each number is whole, from 0 to 365. The leads are in open days, and the two
+limits in calendar days. closed.csv is optional, and the bank is *open* on every Monday to Friday
+that isn't in it.
 
 ```sh
 sequencer init daily
@@ -83,23 +95,19 @@ scheme,first_lead,recurring_lead,max_ahead,max_late
 core,5,2,14,10
 END
 printf 'date\n2027-03-26\n2027-03-29\n' > daily/closed.csv
-```
 
-Each number is whole, from 0 to 365. The leads are in open days, and the two limits in calendar
-days. closed.csv is optional, and the bank is *open* on every Monday to Friday that isn't in it.
-
-Each morning:
-1. Give any results from the bank to `results`.
-2. Run `build` with `--today "$(date +%F)"`, and any new due files. What's held is due again anyway.
-3. Send the new folder in runs/.
-4. For each `overdue` line, list that collection with a date that works, or delete it from held.csv.
-
-```sh
+cat > due.csv <<END
+id,mandate,creditor,date,scheme,amount_cents
+ann-1,ann,gym,2027-01-11,core,2500
+bo-1,bo,gym,2027-01-11,core,2500
+bo-2,bo,pool,2027-01-18,core,700
+END
 sequencer build daily due.csv --today 2027-01-07
 # daily/runs/0001/2027-01-14_core_gym.json: 2 first, 0 recurring, 5000 cents
 # moved: 2 to a later date
 # held: 1 in daily/held.csv
 
+printf 'id,outcome\nann-1,settled\nbo-1,returned\n' > results.csv
 sequencer results daily results.csv
 # results: 2 new, 0 already known
 sequencer build daily --today 2027-01-22
@@ -144,13 +152,20 @@ an answer back, and refuses `pending`. Use `correct BOOK FILE` only when the his
 because you gave `results` a wrong row or the bank has withdrawn an answer.
 
 ```sh
-printf 'id,outcome\nann-1,pending\nbo-1,rejected\n' > fix.csv
-sequencer correct book fix.csv
-# corrected: 2 changed, 0 already right
-sequencer status book
+sequencer init mended
+printf 'id,mandate,creditor,date,scheme,amount_cents\nann-1,ann,gym,2027-01-11,core,2500\n' > due.csv
+sequencer build mended due.csv
+# mended/runs/0001/2027-01-11_core_gym.json: 1 first, 0 recurring, 2500 cents
+printf 'id,outcome\nann-1,settled\n' > wrong.csv
+sequencer results mended wrong.csv
+# results: 1 new, 0 already known
+
+printf 'id,outcome\nann-1,pending\n' > fix.csv
+sequencer correct mended fix.csv
+# corrected: 1 changed, 0 already right
+sequencer status mended
 # mandate,next,pending
 # ann,held,1
-# bo,held,1
 ```
 
 The file has a results file's columns, and an outcome may also be `pending`. Each listed collection
@@ -166,8 +181,13 @@ the same file.
 Don't give the wrong row to `results` again, since it may undo the correction or be refused.
 
 ## If a build was stopped
+After a crash or a failed write, run the same command again. It finishes the work, and sends nothing
+twice. Do that before you edit the book, or it may stop and ask you to make the edit again.
+
 A build that's killed or fails while saving may leave its work in the book's .committed folder. The
-next command finishes it, after comparing its files with the sent files in runs/.
+next command finishes it, after comparing its files with the sent files in runs/. **That hidden
+folder can have the only copy of a run's files,** so don't delete it, or leave it behind when you
+move the book. A build that's finished on a later day keeps its dates, so its lead may be too short.
 
 **That build's collections go out even if you've since deleted them from held.csv.** A command that
 finishes it, or stops for an edit in its way, warns of that on standard error. An edit in the very
@@ -199,6 +219,7 @@ While any entry is missing, `build` exits with 1 and saves nothing. `results`, `
 
 1. Run `sequencer missing book`. It prints the header and a `pending` row for each missing entry, by
    run number, then file name, then order in the file. It exits with 0 whether or not there are any.
+   The columns are always in the usual order, even if your history.csv has another.
 2. Put the rows in history.csv, replacing any with the same id. A row that's listed twice was filed
    twice, and goes in once. If an id itself was changed, delete the row that has the wrong one.
 3. Where that leaves a mandate two pending firsts, the bank has answered one, usually the earlier.
@@ -216,12 +237,30 @@ The check has limits:
 - Old rows can be pruned only once their runs are moved out of the book. Their ids can then be sent
   again, and a mandate that's left with no settled row is first again.
 
+## Limits
+- Ids are compared exactly, so `M1` and `m1` are two mandates, and each gets its own first.
+- A build refuses a due file or held.csv whose last row has no line break after it, since the file
+  may be cut short. **A cut between rows isn't noticed.** A header with no rows, and the other
+  tables, need no line break at the end.
+- A lost held.csv counts as empty, and ids that a spreadsheet changes there aren't noticed.
+- If you edit held.csv or history.csv between a build's reading and saving, it exits with 2 and
+  saves nothing, and the next build goes by your edit.
+- A build replaces a history.csv or held.csv that's a link with a plain file. A link out of the book
+  is refused.
+- Run numbers start again at 0001 once runs/ is emptied.
+- A file that you give to `build`, `results` or `correct` may be a pipe, such as /dev/stdin, even if
+  it's fed by another command on the same book.
+
+Each command reads the whole history into memory. Building a million collections takes about 5 s
+and 1.3 GB, and most of that time goes to the CSV files, which more workers don't speed up. Checking
+a million entries in runs/ adds about 1 s, or 3 s if they're spread over 200,000 files. With
+`--today`, a build takes about a fifth longer. A million corrections take about 4 s and 0.6 GB.
+
 ## What's proved
-The proofs cover what the program decides, once it has read its input. Two jobs are only tested:
-- Reading the right input. That includes finding the sent files, and that the calendar has the date
-  from `--today` and the rows of schemes.csv and closed.csv.
-- Saving what was decided. That includes what history.csv and held.csv end up holding, and where
-  each file goes.
+The proofs cover what the program decides, once it has read its input. It's only tested that it
+reads the right input, which includes finding the sent files, and giving the calendar the date from
+`--today` and the rows of schemes.csv and closed.csv. It's also only tested that it saves what was
+decided, which includes what history.csv and held.csv end up holding, and where each file goes.
 
 **The history**
 - It never has two pending firsts on a mandate, and it decides by the table above.
@@ -234,7 +273,7 @@ The proofs cover what the program decides, once it has read its input. Two jobs 
   all have those statuses already, the file is accepted and changes nothing.
 - The rows are refused only for a listed id that was never sent, has two different outcomes, or
   would be one of two pending firsts on its mandate once all of them were applied.
-- It does no writing but to save the history, and to clear up after a stopped build (see below).
+- It does no writing but to save the history, and to clear up after a stopped build.
 
 **A build without `--today`**
 - Each collection in the due files was sent before with the same details and no earlier date, or
@@ -285,41 +324,60 @@ Clearing up after a stopped build can mean finishing it. So any command but `ini
 exits with 1, may replace history.csv and held.csv, and add a folder to runs/ that has to be sent.
 
 ## What's only tested
-- That exactly one of the workers gets a mandate's first, that its earliest collection does, and
-  that the saved history agrees with the files. This is tried in simulated races, against a plain
-  model, and on real cores.
-- That a build can be repeated, even after a crash or a daily build, and isn't refused.
-- The `moved` count, the order of the `overdue` lines, and who wins a tie for a first.
-- That a creditor gets one file for each date and scheme, and how it's named.
-- That the history, the held list and the files are saved together or not at all, through kills,
-  power cuts and disk failures, that earlier runs are left alone, and that commands on one book take
-  turns.
-- Which files count as sent, the number and order of the missing entries, what `missing` prints, and
-  that the repair restores the book.
-- That finishing a stopped build files nothing that's in a sent file, and adds no folder if its
-  files are already a run.
-- That a row that's deleted from held.csv, during a build or after a stopped one, isn't filed
-  without a warning.
-- That two commands on one book both end when one is piped into the other.
-- That the check never refuses a book that only this program has changed, even after a crash.
-- That an edit by hand isn't saved over, anywhere in history.csv or held.csv, that the history's
-  permissions are kept, that a command names the run that it finishes for another, and that `init`
-  takes over no part of a book.
-- That a build is refused for its total only if a file's total is too large.
-- That `results` takes in and saves all of a file's results or none, and what `status` lists.
-- That a file's corrections are saved together or not at all, through kills, power cuts and disk
-  failures, that saving them leaves held.csv and runs/ alone, and the two counts.
-- That a due file or held.csv that's cut inside a row is refused.
-- Reading and writing CSV, which rows are refused, the reports, and whether a failure exits with 1
-  or 2.
+The tests use simulated races, crashes and disk failures, a plain model of the rules, and the built
+program on real cores. They check these things, which aren't proved.
+
+**Building**
+- Exactly one of the workers gets a mandate's first, its earliest collection is the one, and the
+  saved history agrees with the files.
+- A build can be repeated, even after a crash or a daily build, and is refused only for a row with a
+  later date than what was sent.
+- The `moved` count is right, the `overdue` lines are in order, and the right collection wins a tie
+  for a first.
+- A creditor gets one file for each date and scheme, with the right name.
+- A build is refused for its total only if a file's total is too large.
+
+**Saving**
+- The history, the held list and the files are saved together or not at all, through kills, power
+  cuts and disk failures, and earlier runs are left alone.
+- All of a file's results or corrections are saved, or none, through the same faults. Saving
+  corrections leaves held.csv and runs/ alone.
+- Finishing a stopped build files nothing that's in a sent file, and adds no folder if its files are
+  already a run. A command names the run that it finishes for another.
+- An edit by hand isn't saved over, anywhere in history.csv or held.csv. A row that's deleted from
+  held.csv, during a build or after a stopped one, isn't filed without a warning.
+- The history's permissions are kept, and `init` takes over no part of a book.
+- Commands on one book take turns, and two of them both end when one is piped into the other.
+
+**Reading and reporting**
+- The right files count as sent, `missing` prints the right rows in order, and the repair restores
+  the book.
+- The check against runs/ never refuses a book that only this program has changed, even after a
+  crash.
+- CSV is read and written correctly, and bad rows are refused. So is a due file or held.csv that's
+  cut inside a row.
+- The reports and their counts are right, as is what `status` lists, and whether a failure exits
+  with 1 or 2.
 
 ## What's checked at run time
-- The ids, dates and amounts in every input, as it's read, and that history.csv has no repeated id
-  or second pending first.
-- That no worker adds either of those to the history. The build would panic, and save nothing.
-- That with `--today` the workers hold nothing that was given a bank date, with the same panic.
-- The rows of schemes.csv and closed.csv, as they're read, and that no scheme is there twice.
-- Each sent file's form, count and control total, as it's read.
-- That a table wasn't edited between being read and being replaced. The command fails with 2. A
-  build looks just before it commits, and again just before it replaces each table.
-- That no two files of a run have one name on the disk. The build fails with 2, and commits nothing.
+- The ids, dates and amounts in every input are checked as it's read, and so are the rows of
+  schemes.csv and closed.csv. No scheme may be there twice.
+- A history.csv with a repeated id or a second pending first is refused. If a worker added either,
+  the build would panic, and save nothing.
+- A build with `--today` would also panic if the workers held something that was given a bank date.
+- Each sent file's form, count and control total are checked as it's read.
+- A command fails with 2 if a table was edited between being read and being replaced. A build looks
+  just before it commits, and again just before it replaces each table.
+- A build fails with 2, and commits nothing, if two files of its run have one name on the disk.
+
+## Finding your way in the code
+- src/main.stet has the commands and the exit codes. src/build.stet has a build's steps.
+- src/plan.stet decides what a build does, with intake, schedule, calendar, history and workers.
+- src/book/ keeps the book on the disk. Its layout.stet names the parts, commit.stet saves a run,
+  and recovery.stet finishes a stopped one.
+- src/command_tests/ runs the commands on a simulated machine, with a file for each subject. Its
+  helpers.tests and books.tests have what those share. The scripts in test/ run the built program.
+
+A change has to pass `stet prove --thorough` and `stet test --thorough --scripts`. Keep each spec
+function, and the tests' model, apart from the code that it checks, so that one slip can't change
+both.
