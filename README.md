@@ -153,7 +153,10 @@ because you gave `results` a wrong row or the bank has withdrawn an answer.
 
 ```sh
 sequencer init mended
-printf 'id,mandate,creditor,date,scheme,amount_cents\nann-1,ann,gym,2027-01-11,core,2500\n' > due.csv
+cat > due.csv <<END
+id,mandate,creditor,date,scheme,amount_cents
+ann-1,ann,gym,2027-01-11,core,2500
+END
 sequencer build mended due.csv
 # mended/runs/0001/2027-01-11_core_gym.json: 1 first, 0 recurring, 2500 cents
 printf 'id,outcome\nann-1,settled\n' > wrong.csv
